@@ -1,0 +1,60 @@
+// The stands, the flights and the plan that puts one on the other.
+import json { Json }
+import time
+
+pub const max_name_size = 32
+
+const name_characters =
+  ascii_set_where(c => c is 'A'..='Z' | 'a'..='z' | '0'..='9' | '-' | '_' | '.' | '/' | ':')
+
+// Names are short and need no escapes in JSON, so that a reply always fits in a datagram.
+pub type Name = Text
+  where 1 <= it.size <= max_name_size and it.bytes.all(c => name_characters.has(c)),
+    "must be 1 to 32 letters, digits or any of - _ . / :"
+
+// ICAO's code letters. An aircraft's wingspan is under its letter's number of meters.
+pub table SizeCode | wingspan: Int {
+  a                | 15
+  b                | 24
+  c                | 36
+  d                | 52
+  e                | 65
+  f                | 80
+}
+
+pub SizeCode is Json {
+  a as "A"
+  b as "B"
+  c as "C"
+  d as "D"
+  e as "E"
+  f as "F"
+}
+
+// The way that a flight's arriving passengers have to take.
+pub type Route = domestic | passport_control | no_passengers
+
+pub Route is Json
+
+// Milliseconds since 1970, in the years that RFC 3339 can write.
+pub type Instant = Int where time.min_millis <= it <= time.max_millis
+
+pub data Stay { arrival: Instant, departure: Instant } where arrival < departure
+
+// Returns none unless the departure is after the arrival.
+pub fn stay_between(arrival: time.Timestamp, departure: time.Timestamp) -> Stay? {
+  from = try Instant.of(arrival.moment().ms())
+  to = try Instant.of(departure.moment().ms())
+  if from < to { Stay { arrival: from, departure: to } } else { none }
+}
+
+pub data Stand { name: Name, max_size: SizeCode, routes: List<Route> }
+
+// A flight on a stand, either as it's planned or as it's proposed.
+pub data Flight { name: Name, size: SizeCode, route: Route, stand: Frozen<Stand>, stay: Stay }
+
+pub data Plan { stands: Map<Name, Frozen<Stand>>, flights: List<Flight> }
+
+pub fn Plan.flight(self, name: Str) -> read Flight? {
+  @flights.first_where(flight => flight.name == name)
+}

@@ -1,0 +1,69 @@
+// standfit --listen HOST:PORT --plan FILE
+//
+// A UDP server that says whether a flight can use a parking stand. A request changes nothing, so
+// it doesn't matter if one is lost, repeated or overtaken.
+import cli
+import io
+import net
+import serving
+import tasks
+import ./airport { Plan }
+import ./plan_file
+import ./protocol
+
+data Options is cli.Cli {
+  listen: net.Address,  // where planners' screens send their requests
+  plan: cli.File,       // the JSON file with the stands and the current plan
+}
+
+// Further requests wait in the system's buffer, which drops them once it's full.
+const max_requests_at_once = 64
+
+data Datagram { sender: net.Peer, bytes: List<u8> }
+
+fn next_datagram(socket: net.Socket) -> tasks.Next<Datagram> {
+  var bytes = List<u8>()
+  match Udp.receive(socket, edit bytes, protocol.max_datagram_size) {
+    :ok(_, sender) => :ok(Datagram { sender, bytes })
+    :refused | :timed_out => :not_yet
+    :closed | :canceled | :malformed => :done
+  }
+}
+
+fn handle_datagram(socket: net.Socket, plan: Plan, datagram: Datagram) {
+  header = protocol.read_header(datagram.bytes) else return
+  reply = protocol.respond(plan, header, datagram.bytes)
+
+  // A screen asks again if it gets no reply.
+  _ = Udp.reply(socket, datagram.sender, reply)
+}
+
+// Returns true if it was canceled, and false if the socket failed.
+fn serve(socket: net.Socket, plan: Plan) -> Bool {
+  tasks.workers<Datagram>(
+    max_tasks: max_requests_at_once,
+    limits: tasks.request_limits,
+    () => next_datagram(socket),
+    datagram => handle_datagram(socket, plan, datagram),
+  )
+  tasks.is_canceled()
+}
+
+// The exit code is 2 for a bad option or plan, and 1 if the socket fails.
+fn main() -> u8 {
+  Options { listen: address, plan: file } = cli.read<Options>("standfit") catch e {
+    return cli.report(e)
+  }
+
+  plan = plan_file.parse(io.read(file.path())) catch e { return io.report(2, "standfit: {e}") }
+  _serving = serving.begin()
+  socket = net.listen_udp(address.host, address.port) catch e {
+    return io.report(1, "standfit: {e}")
+  }
+
+  port = LocalPort.of_socket(socket) else panic("a socket that's listening has a port")
+  Console.line("listening on {address.line_with_port(port)}")
+  was_told_to_stop =
+    tasks.cancel_when(() => serve(socket, plan), () => { _ = Signal.wait_for_term() })
+  if was_told_to_stop { 0 } else { io.report(1, "standfit: the socket failed") }
+}

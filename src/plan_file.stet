@@ -1,0 +1,75 @@
+// Reads the plan from its JSON file. README.md describes the format.
+import json { Json }
+import time
+import ./airport { Flight, Name, Plan, Route, SizeCode, Stand }
+
+data PlanFile is Json { stands: List<StandEntry>, flights: List<FlightEntry> }
+
+data StandEntry is Json { name: Name, max_size: SizeCode, arrival_routes: List<Route> }
+
+data FlightEntry is Json {
+  name: Name,
+  size: SizeCode,
+  arrival_route: Route,
+  stand: Name,
+  arrival: time.Timestamp,
+  departure: time.Timestamp,
+}
+
+pub type Invalid =
+  | bad_json(json.Error)
+  | repeated_stand(Name)
+  | repeated_flight(Name)
+  | unknown_stand(Name)
+  | departs_too_soon(flight: Name)
+
+pub Invalid is Shown {
+  fn text(self) -> LogLine {
+    match self {
+      :bad_json(reason) => "{reason}"
+      :repeated_stand(name) => "stand {name} is listed twice"
+      :repeated_flight(name) => "flight {name} is listed twice"
+      :unknown_stand(name) => "there's no stand {name}"
+      :departs_too_soon(name) => "flight {name} has to depart after it arrives"
+    }
+  }
+}
+
+// A plan may have conflicts, since those are what planners ask about.
+pub fn parse(contents: [u8]) -> Plan fails Invalid {
+  file = json.decode_strict<PlanFile>(contents) catch e { fail :bad_json(e) }
+  stands = build_stands(file)
+  flights = build_flights(file.flights, stands)
+  Plan { stands, flights }
+}
+
+fn build_stands(file: PlanFile) -> Map<Name, Frozen<Stand>> fails Invalid {
+  var stands = Map<Name, Frozen<Stand>>()
+  for entry in file.stands {
+    if stands.has(entry.name) { fail :repeated_stand(entry.name) }
+    stands[entry.name] =
+      Frozen.of(Stand { name: entry.name, max_size: entry.max_size, routes: entry.arrival_routes })
+  }
+
+  stands
+}
+
+fn build_flights(entries: [FlightEntry], stands: Map<Name, Frozen<Stand>>) -> List<Flight>
+    fails Invalid {
+  var flights = List<Flight>(), names = Set<Name>()
+  for entry in entries {
+    if not names.add(entry.name) { fail :repeated_flight(entry.name) }
+    stand = stands.get(entry.stand) else fail :unknown_stand(entry.stand)
+    stay =
+      airport.stay_between(entry.arrival, entry.departure) else fail :departs_too_soon(entry.name)
+    flights.push(Flight {
+      name: entry.name,
+      size: entry.size,
+      route: entry.arrival_route,
+      stand,
+      stay,
+    })
+  }
+
+  flights
+}

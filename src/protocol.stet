@@ -1,0 +1,77 @@
+// Turns a request into its reply. Each is one JSON object, which README.md describes.
+import json { Json }
+import time
+import ./airport { Flight, Name, Plan, Route, SizeCode }
+import ./conflicts { Conflict }
+
+pub const max_datagram_size = 65_507  // The most that UDP carries over IPv4.
+
+// What makes a datagram a request. A reply has no `id`, so two servers can't be set answering each
+// other forever.
+pub data Header is Json { id: Int }
+
+data Request is Json {
+  id: Int,
+  flight: Name,
+  stand: Name,
+  arrival: time.Timestamp,
+  departure: time.Timestamp,
+  size: SizeCode?,
+  arrival_route: Route?,
+}
+
+data Answer is Json { reply_to: Int, fits: Bool, conflicts: List<ConflictEntry> }
+data ConflictEntry is Json { rule: Text }
+
+type Problem = bad_request | unknown_flight | unknown_stand
+data Refusal { problem: Problem, detail: Text }
+data ErrorReply is Json { reply_to: Int, error: Problem, detail: Text }
+
+// The reason for a bad request may quote the request, so it's cut to this many bytes.
+const max_detail_size = 200
+
+// Returns none if the datagram isn't a request, and so gets no reply.
+pub fn read_header(datagram: [u8]) -> Header? { json.try_decode<Header>(try datagram.utf8()) }
+
+pub fn respond(plan: Plan, header: Header, datagram: [u8]) -> Text {
+  flight = proposed_flight(plan, datagram) catch refusal {
+    detail = refusal.detail.first_bytes(max_detail_size)
+    return json.encode(ErrorReply { reply_to: header.id, error: refusal.problem, detail })
+  }
+
+  found = conflicts.find(flight)
+  json.encode(Answer {
+    reply_to: header.id,
+    fits: found.is_empty(),
+    conflicts: found.map(conflict => conflict_entry(conflict)),
+  })
+}
+
+fn proposed_flight(plan: Plan, datagram: [u8]) -> Flight fails Refusal {
+  request = json.decode_strict<Request>(datagram) catch e {
+    fail Refusal { problem: :bad_request, detail: e.public_message() }
+  }
+
+  stay = airport.stay_between(request.arrival, request.departure)
+    else fail Refusal { problem: :bad_request, detail: "the departure has to be after the arrival" }
+  stand = plan.stands.get(request.stand)
+    else fail Refusal { problem: :unknown_stand, detail: "there's no stand {request.stand}" }
+
+  planned = plan.flight(request.flight)
+  (some(size), some(route)) = (
+    request.size else planned?.size,
+    request.arrival_route else planned?.route,
+  ) else {
+    detail = "{request.flight} isn't in the plan, so it needs a size and an arrival_route"
+    fail Refusal { problem: :unknown_flight, detail }
+  }
+
+  Flight { name: request.flight, size, route, stand, stay }
+}
+
+fn conflict_entry(conflict: Conflict) -> ConflictEntry {
+  match conflict {
+    :too_large => ConflictEntry { rule: "too_large" }
+    :no_arrival_route => ConflictEntry { rule: "no_arrival_route" }
+  }
+}

@@ -1,0 +1,16 @@
+// The example plan, and short ways to ask about it. All its flights are on one day.
+import ./airport { Plan }
+import ./plan_file
+
+pub const plan_json: Str = embed "../example/plan.json"
+
+pub fn plan() -> Plan { plan_file.parse(plan_json) }
+
+// Takes a time of day, such as "09:30".
+pub fn timestamp(clock: Str) -> Text { "2027-01-07T{clock}:00Z" }
+
+// `more` has any further members, each after a comma.
+pub fn request(flight: Str, stand: Str, arrival: Str, departure: Str, more: Str = "") -> Text {
+  times = "\"arrival\":\"{timestamp(arrival)}\",\"departure\":\"{timestamp(departure)}\""
+  "\{\"id\":1,\"flight\":\"{flight}\",\"stand\":\"{stand}\",{times}{more}}"
+}
