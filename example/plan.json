@@ -1,6 +1,7 @@
 {
+  "buffer_minutes": 15,
   "stands": [
-    {"name": "10", "max_size": "F", "arrival_routes": ["passport_control"]},
+    {"name": "10", "max_size": "F", "arrival_routes": ["passport_control"], "combines": ["10L", "10R"]},
     {"name": "10L", "max_size": "C", "arrival_routes": ["domestic", "passport_control"]},
     {"name": "10R", "max_size": "C", "arrival_routes": ["domestic", "passport_control"]},
     {"name": "11", "max_size": "E", "arrival_routes": ["domestic", "passport_control"]},

@@ -48,12 +48,29 @@ pub fn stay_between(arrival: time.Timestamp, departure: time.Timestamp) -> Stay?
   if from < to { Stay { arrival: from, departure: to } } else { none }
 }
 
-pub data Stand { name: Name, max_size: SizeCode, routes: List<Route> }
+pub data Stand {
+  name: Name,
+  max_size: SizeCode,
+  routes: List<Route>,
+  parts: List<Name>,  // The smaller stands that this one combines, if any.
+}
+
+// Whether an aircraft on this stand is also on the named one.
+pub fn Stand.covers(self, name: Name) -> Bool { @name == name or @parts.has(name) }
 
 // A flight on a stand, either as it's planned or as it's proposed.
 pub data Flight { name: Name, size: SizeCode, route: Route, stand: Frozen<Stand>, stay: Stay }
 
-pub data Plan { stands: Map<Name, Frozen<Stand>>, flights: List<Flight> }
+pub const max_gap_minutes = 24 * 60
+
+// A time that has to pass between two events, in milliseconds.
+pub type Gap = Int where 0 <= it <= max_gap_minutes * 60_000
+
+pub data Timing {
+  buffer: Gap,  // How long a flight still holds its stand after it departs.
+}
+
+pub data Plan { timing: Timing, stands: Map<Name, Frozen<Stand>>, flights: List<Flight> }
 
 pub fn Plan.flight(self, name: Str) -> read Flight? {
   @flights.first_where(flight => flight.name == name)

@@ -1,7 +1,12 @@
 // The checks that decide whether a flight can use a stand.
-import ./airport { Flight }
+import ./airport { Flight, Name, Plan, Stand, Timing }
 
-pub type Conflict = too_large | no_arrival_route
+// The ways in which two flights can be in each other's way.
+pub type Clash = same_stand | overlapping_stand
+
+pub type Conflict = too_large | no_arrival_route | clash(kind: Clash, other: Flight)
+
+// ## A flight and its stand
 
 fn is_too_large(flight: Flight) -> Bool { flight.size.wingspan > flight.stand.max_size.wingspan }
 
@@ -9,9 +14,79 @@ fn lacks_route(flight: Flight) -> Bool {
   flight.route is not :no_passengers and not flight.stand.routes.has(flight.route)
 }
 
-pub fn find(flight: Flight) -> List<Conflict> {
+// ## Two flights
+
+fn stands_overlap(a: Stand, b: Stand) -> Bool {
+  a.covers(b.name) or b.covers(a.name) or a.parts.any(part => b.parts.has(part))
+}
+
+fn stays_overlap(timing: Timing, a: Flight, b: Flight) -> Bool {
+  a.stay.arrival < b.stay.departure + timing.buffer
+    and b.stay.arrival < a.stay.departure + timing.buffer
+}
+
+// A flight doesn't clash with its own place in the plan, which the proposal would replace.
+fn clash(timing: Timing, kind: Clash, a: Flight, b: Flight) -> Bool {
+  stays_overlap(timing, a, b) and a.name != b.name and match kind {
+    :same_stand => a.stand.name == b.stand.name
+    :overlapping_stand => a.stand.name != b.stand.name and stands_overlap(a.stand, b.stand)
+  }
+}
+
+// ## A flight and the plan
+
+pub fn find(plan: Plan, flight: Flight) -> List<Conflict> {
+  claim result.has(:too_large) == is_too_large(flight)
+  claim result.has(:no_arrival_route) == lacks_route(flight)
+
+  // Every clash is listed, and nothing else is.
+  claim every other in plan.flights {
+    every kind: Clash {
+      if clash(plan.timing, kind, flight, other) { result.has(:clash(kind, other)) }
+    }
+  }
+
+  claim every conflict in result {
+    if conflict is :clash(kind, other) {
+      plan.flights.has(other) and clash(plan.timing, kind, flight, other)
+    }
+  }
+
   var found = List<Conflict>()
   if is_too_large(flight) { found.push(:too_large) }
   if lacks_route(flight) { found.push(:no_arrival_route) }
+  for other in plan.flights {
+    for kind in Clash.all {
+      if clash(plan.timing, kind, flight, other) { found.push(:clash(kind, other)) }
+    }
+  }
+
   found
+}
+
+// **Symmetry.** Conflicts are the same whichever flight is asked about.
+pub proof fn conflicts_are_mutual(plan: Plan, a: Flight, b: Flight, kind: Clash) {
+  require plan.flights.has(a), plan.flights.has(b)
+
+  claim find(plan, a).has(:clash(kind, b)) == find(plan, b).has(:clash(kind, a))
+}
+
+spec fn blocks(timing: Timing, flight: Flight, stand: Name, at: Int) -> Bool {
+  (flight.stand.name == stand or flight.stand.parts.has(stand))
+    and flight.stay.arrival <= at < flight.stay.departure + timing.buffer
+}
+
+// **Combined stands.** An aircraft blocks its stand, and each smaller one that the stand combines,
+// for its whole stay and the buffer. A flight that fits never needs one that's blocked.
+pub proof fn no_stand_is_used_twice(
+  plan: Plan,
+  flight: Flight,
+  other: Flight,
+  stand: Name,
+  at: Int,
+) {
+  require plan.flights.has(other), other.name != flight.name
+  require blocks(plan.timing, flight, stand, at), blocks(plan.timing, other, stand, at)
+
+  claim not find(plan, flight).is_empty()
 }

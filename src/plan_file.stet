@@ -1,11 +1,22 @@
 // Reads the plan from its JSON file. README.md describes the format.
 import json { Json }
 import time
-import ./airport { Flight, Name, Plan, Route, SizeCode, Stand }
+import ./airport { Flight, Name, Plan, Route, SizeCode, Stand, Timing }
 
-data PlanFile is Json { stands: List<StandEntry>, flights: List<FlightEntry> }
+type Minutes = Int where 0 <= it <= airport.max_gap_minutes
 
-data StandEntry is Json { name: Name, max_size: SizeCode, arrival_routes: List<Route> }
+data PlanFile is Json {
+  buffer_minutes: Minutes,
+  stands: List<StandEntry>,
+  flights: List<FlightEntry>,
+}
+
+data StandEntry is Json {
+  name: Name,
+  max_size: SizeCode,
+  arrival_routes: List<Route>,
+  combines: List<Name> = [],
+}
 
 data FlightEntry is Json {
   name: Name,
@@ -21,6 +32,7 @@ pub type Invalid =
   | repeated_stand(Name)
   | repeated_flight(Name)
   | unknown_stand(Name)
+  | part_is_combined(stand: Name, part: Name)
   | departs_too_soon(flight: Name)
 
 pub Invalid is Shown {
@@ -30,6 +42,7 @@ pub Invalid is Shown {
       :repeated_stand(name) => "stand {name} is listed twice"
       :repeated_flight(name) => "flight {name} is listed twice"
       :unknown_stand(name) => "there's no stand {name}"
+      :part_is_combined(stand, part) => "stand {stand} combines {part}, which is combined itself"
       :departs_too_soon(name) => "flight {name} has to depart after it arrives"
     }
   }
@@ -38,17 +51,37 @@ pub Invalid is Shown {
 // A plan may have conflicts, since those are what planners ask about.
 pub fn parse(contents: [u8]) -> Plan fails Invalid {
   file = json.decode_strict<PlanFile>(contents) catch e { fail :bad_json(e) }
+  check_stands(file)
   stands = build_stands(file)
   flights = build_flights(file.flights, stands)
-  Plan { stands, flights }
+  Plan { timing: Timing { buffer: file.buffer_minutes * 60_000 }, stands, flights }
 }
 
-fn build_stands(file: PlanFile) -> Map<Name, Frozen<Stand>> fails Invalid {
+// A misspelled name would silently turn a check off, so every name has to be a stand's.
+fn check_stands(file: PlanFile) fails Invalid {
+  var is_combined = Map<Name, Bool>()
+  for entry in file.stands {
+    if is_combined.has(entry.name) { fail :repeated_stand(entry.name) }
+    is_combined[entry.name] = not entry.combines.is_empty()
+  }
+
+  for entry in file.stands {
+    for part in entry.combines {
+      if not is_combined.has(part) { fail :unknown_stand(part) }
+      if is_combined[part] { fail :part_is_combined(entry.name, part) }
+    }
+  }
+}
+
+fn build_stands(file: PlanFile) -> Map<Name, Frozen<Stand>> {
   var stands = Map<Name, Frozen<Stand>>()
   for entry in file.stands {
-    if stands.has(entry.name) { fail :repeated_stand(entry.name) }
-    stands[entry.name] =
-      Frozen.of(Stand { name: entry.name, max_size: entry.max_size, routes: entry.arrival_routes })
+    stands[entry.name] = Frozen.of(Stand {
+      name: entry.name,
+      max_size: entry.max_size,
+      routes: entry.arrival_routes,
+      parts: entry.combines,
+    })
   }
 
   stands

@@ -10,6 +10,8 @@ test "a plan that doesn't make sense is refused" {
   expect parse_changed(`"name": "12"`, `"name": "11"`) fails :repeated_stand("11")
   expect parse_changed(`"AF12"`, `"EK29"`) fails :repeated_flight("EK29")
   expect parse_changed(`"stand": "14"`, `"stand": "13"`) fails :unknown_stand("13")
+  expect parse_changed(`["10L", "10R"]`, `["10L", "10X"]`) fails :unknown_stand("10X")
+  expect parse_changed(`["10L", "10R"]`, `["10L", "10"]`) fails :part_is_combined("10", "10")
   expect parse_changed("T10:00", "T08:00") fails :departs_too_soon("EK29")
 }
 
@@ -17,5 +19,6 @@ test "a misspelled or missing field is refused, and not given a default" {
   expect parse_changed(`"max_size"`, `"maxsize"`) fails :bad_json(_)
   expect parse_changed(`"arrival_route": "domestic",`, "") fails :bad_json(_)
   expect parse_changed(`"size": "F"`, `"size": "G"`) fails :bad_json(_)
+  expect parse_changed(`"buffer_minutes": 15`, `"buffer_minutes": -1`) fails :bad_json(_)
   expect parse("") fails :bad_json(_)
 }

@@ -1,7 +1,7 @@
 // Turns a request into its reply. Each is one JSON object, which README.md describes.
 import json { Json }
 import time
-import ./airport { Flight, Name, Plan, Route, SizeCode }
+import ./airport { Flight, Instant, Name, Plan, Route, SizeCode }
 import ./conflicts { Conflict }
 
 pub const max_datagram_size = 65_507  // The most that UDP carries over IPv4.
@@ -21,7 +21,15 @@ data Request is Json {
 }
 
 data Answer is Json { reply_to: Int, fits: Bool, conflicts: List<ConflictEntry> }
-data ConflictEntry is Json { rule: Text }
+
+// If the conflict is with another flight, the entry says where and when that one is planned.
+data ConflictEntry is Json {
+  rule: Text,
+  flight: Name? = none,
+  stand: Name? = none,
+  arrival: time.Timestamp? = none,
+  departure: time.Timestamp? = none,
+}
 
 type Problem = bad_request | unknown_flight | unknown_stand
 data Refusal { problem: Problem, detail: Text }
@@ -39,7 +47,7 @@ pub fn respond(plan: Plan, header: Header, datagram: [u8]) -> Text {
     return json.encode(ErrorReply { reply_to: header.id, error: refusal.problem, detail })
   }
 
-  found = conflicts.find(flight)
+  found = conflicts.find(plan, flight)
   json.encode(Answer {
     reply_to: header.id,
     fits: found.is_empty(),
@@ -73,5 +81,14 @@ fn conflict_entry(conflict: Conflict) -> ConflictEntry {
   match conflict {
     :too_large => ConflictEntry { rule: "too_large" }
     :no_arrival_route => ConflictEntry { rule: "no_arrival_route" }
+    :clash(kind, other) => ConflictEntry {
+      rule: kind.name,
+      flight: other.name,
+      stand: other.stand.name,
+      arrival: timestamp(other.stay.arrival),
+      departure: timestamp(other.stay.departure),
+    }
   }
 }
+
+fn timestamp(at: Instant) -> time.Timestamp { time.Timestamp.of(Moment.from_ms(at)) }

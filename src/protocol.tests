@@ -8,9 +8,13 @@ fn ask(flight: Str, stand: Str, arrival: Str, departure: Str, more: Str = "") ->
   json.decode_strict<Answer>(reply_to(request(flight, stand, arrival, departure, more)))
 }
 
+fn ConflictEntry.summary(self) -> Text {
+  if @flight is some(name) { "{@rule} {name}" } else { @rule }
+}
+
 fn Answer.summary(self) -> Text {
   expect @fits == @conflicts.is_empty()
-  @conflicts.map(conflict => conflict.rule).join(", ")
+  @conflicts.map(conflict => conflict.summary()).join(", ")
 }
 
 fn problem_with(datagram: Str) -> Problem {
@@ -28,6 +32,31 @@ test "arriving passengers need their own route" {
   expect ask("LM44", "10", "20:00", "21:00").summary() == "no_arrival_route"
   expect ask("EK29", "12", "20:00", "21:00").summary() == "too_large, no_arrival_route"
   expect ask("AF12", "12", "20:00", "21:00", `,"arrival_route":"no_passengers"`).summary() == ""
+}
+
+test "a combined stand blocks both of its smaller stands for the whole stay and the buffer" {
+  stand = each("10L", "10R")
+  expect ask("AF12", stand, "07:00", "07:45").summary() == ""
+  expect ask("AF12", stand, "07:00", "07:46").summary() == "overlapping_stand EK29"
+  expect ask("AF12", stand, "08:30", "09:00").summary() == "overlapping_stand EK29"
+  expect ask("AF12", stand, "10:14", "11:00").summary() == "overlapping_stand EK29"
+  expect ask("AF12", stand, "10:15", "11:00").summary() == ""
+}
+
+test "a smaller stand blocks the combined one, but not the other half" {
+  expect ask("EK29", "10", "07:44", "10:00").summary() == "overlapping_stand AF12"
+  expect ask("KL07", "10R", "06:00", "07:00").summary() == ""
+  expect ask("KL07", "10L", "06:00", "07:00").summary() == "same_stand AF12"
+}
+
+test "a flight isn't in its own way" { expect ask("BA85", "11", "12:30", "14:30").summary() == "" }
+
+test "times in different zones are compared as instants" {
+  late = request("AF12", "10L", "11:14", "12:00").replace("Z", "+01:00")
+  expect reply_to(late).contains(
+    `{"rule":"overlapping_stand","flight":"EK29","stand":"10",`
+      + `"arrival":"2027-01-07T08:00:00Z","departure":"2027-01-07T10:00:00Z"}`
+  )
 }
 
 test "a request can change the aircraft, or describe a flight that isn't in the plan" {
