@@ -8,6 +8,11 @@
     {"name": "12", "max_size": "D", "arrival_routes": ["domestic"]},
     {"name": "14", "max_size": "C", "arrival_routes": ["domestic", "passport_control"]}
   ],
+  "neighbor_limits": [
+    {"stand": "10", "from_size": "F", "neighbor": "11", "neighbor_max_size": "C"},
+    {"stand": "11", "from_size": "E", "neighbor": "12", "neighbor_max_size": "B"},
+    {"stand": "12", "from_size": "D", "neighbor": "14"}
+  ],
   "flights": [
     {"name": "EK29", "size": "F", "arrival_route": "passport_control", "stand": "10",
      "arrival": "2027-01-07T08:00:00Z", "departure": "2027-01-07T10:00:00Z"},

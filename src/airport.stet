@@ -48,11 +48,16 @@ pub fn stay_between(arrival: time.Timestamp, departure: time.Timestamp) -> Stay?
   if from < to { Stay { arrival: from, departure: to } } else { none }
 }
 
+// While a stand has an aircraft of `from_size` or larger, its neighbor takes nothing over
+// `max_size`. With no `max_size`, the neighbor is closed.
+pub data NeighborLimit { from_size: SizeCode, neighbor: Name, max_size: SizeCode? }
+
 pub data Stand {
   name: Name,
   max_size: SizeCode,
   routes: List<Route>,
-  parts: List<Name>,  // The smaller stands that this one combines, if any.
+  parts: List<Name>,                     // The smaller stands that this one combines, if any.
+  neighbor_limits: List<NeighborLimit>,  // Its own, and those of its parts.
 }
 
 // Whether an aircraft on this stand is also on the named one.

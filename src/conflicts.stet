@@ -1,8 +1,8 @@
 // The checks that decide whether a flight can use a stand.
-import ./airport { Flight, Name, Plan, Stand, Timing }
+import ./airport { Flight, Name, NeighborLimit, Plan, Stand, Timing }
 
 // The ways in which two flights can be in each other's way.
-pub type Clash = same_stand | overlapping_stand
+pub type Clash = same_stand | overlapping_stand | neighbor
 
 pub type Conflict = too_large | no_arrival_route | clash(kind: Clash, other: Flight)
 
@@ -20,6 +20,13 @@ fn stands_overlap(a: Stand, b: Stand) -> Bool {
   a.covers(b.name) or b.covers(a.name) or a.parts.any(part => b.parts.has(part))
 }
 
+fn restricts(a: Flight, b: Flight) -> Bool {
+  a.stand.neighbor_limits.any(limit => {
+    is_in_force = a.size.wingspan >= limit.from_size.wingspan and b.stand.covers(limit.neighbor)
+    is_in_force and not (limit.max_size is some(largest) and b.size.wingspan <= largest.wingspan)
+  })
+}
+
 fn stays_overlap(timing: Timing, a: Flight, b: Flight) -> Bool {
   a.stay.arrival < b.stay.departure + timing.buffer
     and b.stay.arrival < a.stay.departure + timing.buffer
@@ -30,6 +37,7 @@ fn clash(timing: Timing, kind: Clash, a: Flight, b: Flight) -> Bool {
   stays_overlap(timing, a, b) and a.name != b.name and match kind {
     :same_stand => a.stand.name == b.stand.name
     :overlapping_stand => a.stand.name != b.stand.name and stands_overlap(a.stand, b.stand)
+    :neighbor => not stands_overlap(a.stand, b.stand) and (restricts(a, b) or restricts(b, a))
   }
 }
 
@@ -89,4 +97,23 @@ pub proof fn no_stand_is_used_twice(
   require blocks(plan.timing, flight, stand, at), blocks(plan.timing, other, stand, at)
 
   claim not find(plan, flight).is_empty()
+}
+
+// **Wings.** A flight that fits is never beside an aircraft that leaves it too little room, or that
+// it leaves too little room for, whichever of them came first.
+pub proof fn wings_stay_clear(
+  plan: Plan,
+  wide: Flight,
+  beside: Flight,
+  limit: NeighborLimit,
+  at: Int,
+) {
+  require wide.name != beside.name, wide.stand.neighbor_limits.has(limit)
+  require blocks(plan.timing, wide, wide.stand.name, at),
+    blocks(plan.timing, beside, limit.neighbor, at)
+  require wide.size.wingspan >= limit.from_size.wingspan
+  require beside.size.wingspan > (limit.max_size?.wingspan else 0)
+
+  claim if plan.flights.has(wide) { not find(plan, beside).is_empty() }
+  claim if plan.flights.has(beside) { not find(plan, wide).is_empty() }
 }

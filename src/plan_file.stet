@@ -1,13 +1,14 @@
 // Reads the plan from its JSON file. README.md describes the format.
 import json { Json }
 import time
-import ./airport { Flight, Name, Plan, Route, SizeCode, Stand, Timing }
+import ./airport { Flight, Name, NeighborLimit, Plan, Route, SizeCode, Stand, Timing }
 
 type Minutes = Int where 0 <= it <= airport.max_gap_minutes
 
 data PlanFile is Json {
   buffer_minutes: Minutes,
   stands: List<StandEntry>,
+  neighbor_limits: List<LimitEntry>,
   flights: List<FlightEntry>,
 }
 
@@ -16,6 +17,13 @@ data StandEntry is Json {
   max_size: SizeCode,
   arrival_routes: List<Route>,
   combines: List<Name> = [],
+}
+
+data LimitEntry is Json {
+  stand: Name,
+  from_size: SizeCode,
+  neighbor: Name,
+  neighbor_max_size: SizeCode?,
 }
 
 data FlightEntry is Json {
@@ -33,6 +41,7 @@ pub type Invalid =
   | repeated_flight(Name)
   | unknown_stand(Name)
   | part_is_combined(stand: Name, part: Name)
+  | own_neighbor(Name)
   | departs_too_soon(flight: Name)
 
 pub Invalid is Shown {
@@ -43,6 +52,7 @@ pub Invalid is Shown {
       :repeated_flight(name) => "flight {name} is listed twice"
       :unknown_stand(name) => "there's no stand {name}"
       :part_is_combined(stand, part) => "stand {stand} combines {part}, which is combined itself"
+      :own_neighbor(name) => "stand {name} can't be its own neighbor"
       :departs_too_soon(name) => "flight {name} has to depart after it arrives"
     }
   }
@@ -71,16 +81,31 @@ fn check_stands(file: PlanFile) fails Invalid {
       if is_combined[part] { fail :part_is_combined(entry.name, part) }
     }
   }
+
+  for limit in file.neighbor_limits {
+    if not is_combined.has(limit.stand) { fail :unknown_stand(limit.stand) }
+    if not is_combined.has(limit.neighbor) { fail :unknown_stand(limit.neighbor) }
+    if limit.stand == limit.neighbor { fail :own_neighbor(limit.stand) }
+  }
 }
+
+// An aircraft on a combined stand is on each of its parts too, so it takes on their rules.
+fn StandEntry.covers(self, name: Name) -> Bool { @name == name or @combines.has(name) }
 
 fn build_stands(file: PlanFile) -> Map<Name, Frozen<Stand>> {
   var stands = Map<Name, Frozen<Stand>>()
   for entry in file.stands {
+    limits = file.neighbor_limits.filter(limit => entry.covers(limit.stand))
     stands[entry.name] = Frozen.of(Stand {
       name: entry.name,
       max_size: entry.max_size,
       routes: entry.arrival_routes,
       parts: entry.combines,
+      neighbor_limits: limits.map(limit => NeighborLimit {
+        from_size: limit.from_size,
+        neighbor: limit.neighbor,
+        max_size: limit.neighbor_max_size,
+      }),
     })
   }
 

@@ -12,6 +12,9 @@ test "a plan that doesn't make sense is refused" {
   expect parse_changed(`"stand": "14"`, `"stand": "13"`) fails :unknown_stand("13")
   expect parse_changed(`["10L", "10R"]`, `["10L", "10X"]`) fails :unknown_stand("10X")
   expect parse_changed(`["10L", "10R"]`, `["10L", "10"]`) fails :part_is_combined("10", "10")
+  expect parse_changed(`"neighbor": "14"`, `"neighbor": "15"`) fails :unknown_stand("15")
+  expect parse_changed(`{"stand": "12"`, `{"stand": "2"`) fails :unknown_stand("2")
+  expect parse_changed(`"neighbor": "14"`, `"neighbor": "12"`) fails :own_neighbor("12")
   expect parse_changed("T10:00", "T08:00") fails :departs_too_soon("EK29")
 }
 
@@ -21,4 +24,11 @@ test "a misspelled or missing field is refused, and not given a default" {
   expect parse_changed(`"size": "F"`, `"size": "G"`) fails :bad_json(_)
   expect parse_changed(`"buffer_minutes": 15`, `"buffer_minutes": -1`) fails :bad_json(_)
   expect parse("") fails :bad_json(_)
+}
+
+test "a combined stand takes on its parts' neighbor limits, and they don't take on its own" {
+  plan = parse_changed(`{"stand": "12"`, `{"stand": "10R"`)
+  expect plan.stands["10"].neighbor_limits.map(limit => limit.neighbor) == ["11", "14"]
+  expect plan.stands["10R"].neighbor_limits.map(limit => limit.neighbor) == ["14"]
+  expect plan.stands["10L"].neighbor_limits.is_empty()
 }

@@ -49,6 +49,23 @@ test "a smaller stand blocks the combined one, but not the other half" {
   expect ask("KL07", "10L", "06:00", "07:00").summary() == "same_stand AF12"
 }
 
+test "a wide aircraft limits its neighbor, whichever of them is proposed" {
+  expect ask("BA85", "11", "08:00", "09:00").summary() == "neighbor EK29"
+  expect ask("EK29", "10", "12:00", "13:00").summary() == "neighbor BA85"
+  expect ask("BA85", "11", "10:14", "11:00").summary() == "neighbor EK29"
+  expect ask("BA85", "11", "10:15", "11:00").summary() == ""
+}
+
+test "a limit spares smaller aircraft on either stand" {
+  expect ask("BA85", "11", "08:00", "09:00", `,"size":"C"`).summary() == ""
+  expect ask("EK29", "10", "12:00", "13:00", `,"size":"E"`).summary() == ""
+}
+
+test "a limit with no size closes the neighbor" {
+  expect ask("LM44", "12", "06:00", "07:00", `,"size":"D"`).summary() == "neighbor KL07"
+  expect ask("LM44", "12", "06:00", "07:00", `,"size":"C"`).summary() == ""
+}
+
 test "a flight isn't in its own way" { expect ask("BA85", "11", "12:30", "14:30").summary() == "" }
 
 test "times in different zones are compared as instants" {
