@@ -1,5 +1,6 @@
 {
   "buffer_minutes": 15,
+  "pushback_minutes": 5,
   "stands": [
     {"name": "10", "max_size": "F", "arrival_routes": ["passport_control"], "combines": ["10L", "10R"]},
     {"name": "10L", "max_size": "C", "arrival_routes": ["domestic", "passport_control"]},
@@ -12,6 +13,10 @@
     {"stand": "10", "from_size": "F", "neighbor": "11", "neighbor_max_size": "C"},
     {"stand": "11", "from_size": "E", "neighbor": "12", "neighbor_max_size": "B"},
     {"stand": "12", "from_size": "D", "neighbor": "14"}
+  ],
+  "pushback_lanes": [
+    {"name": "west", "stands": ["10L", "10R", "11"]},
+    {"name": "east", "stands": ["12", "14"]}
   ],
   "flights": [
     {"name": "EK29", "size": "F", "arrival_route": "passport_control", "stand": "10",

@@ -58,6 +58,7 @@ pub data Stand {
   routes: List<Route>,
   parts: List<Name>,                     // The smaller stands that this one combines, if any.
   neighbor_limits: List<NeighborLimit>,  // Its own, and those of its parts.
+  lanes: List<Name>,                     // The pushback lanes that it or its parts use.
 }
 
 // Whether an aircraft on this stand is also on the named one.
@@ -72,7 +73,8 @@ pub const max_gap_minutes = 24 * 60
 pub type Gap = Int where 0 <= it <= max_gap_minutes * 60_000
 
 pub data Timing {
-  buffer: Gap,  // How long a flight still holds its stand after it departs.
+  buffer: Gap,    // How long a flight still holds its stand after it departs.
+  pushback: Gap,  // How long it holds its stand's lanes, from its departure.
 }
 
 pub data Plan { timing: Timing, stands: Map<Name, Frozen<Stand>>, flights: List<Flight> }

@@ -1,8 +1,8 @@
 // The checks that decide whether a flight can use a stand.
-import ./airport { Flight, Name, NeighborLimit, Plan, Stand, Timing }
+import ./airport { Flight, Name, NeighborLimit, Plan, Stand, Stay, Timing }
 
 // The ways in which two flights can be in each other's way.
-pub type Clash = same_stand | overlapping_stand | neighbor
+pub type Clash = same_stand | overlapping_stand | neighbor | pushback_lane
 
 pub type Conflict = too_large | no_arrival_route | clash(kind: Clash, other: Flight)
 
@@ -27,18 +27,35 @@ fn restricts(a: Flight, b: Flight) -> Bool {
   })
 }
 
-fn stays_overlap(timing: Timing, a: Flight, b: Flight) -> Bool {
-  a.stay.arrival < b.stay.departure + timing.buffer
-    and b.stay.arrival < a.stay.departure + timing.buffer
-}
-
-// A flight doesn't clash with its own place in the plan, which the proposal would replace.
-fn clash(timing: Timing, kind: Clash, a: Flight, b: Flight) -> Bool {
-  stays_overlap(timing, a, b) and a.name != b.name and match kind {
+// Whether the two would clash if their times did. A flight doesn't clash with its own place in the
+// plan, which the proposal would replace.
+fn clash_in_space(kind: Clash, a: Flight, b: Flight) -> Bool {
+  a.name != b.name and match kind {
     :same_stand => a.stand.name == b.stand.name
     :overlapping_stand => a.stand.name != b.stand.name and stands_overlap(a.stand, b.stand)
     :neighbor => not stands_overlap(a.stand, b.stand) and (restricts(a, b) or restricts(b, a))
+    :pushback_lane => a.stand.lanes.any(lane => b.stand.lanes.has(lane))
   }
+}
+
+// A stretch of time that includes its start but not its end.
+data Period { start: Int, end: Int }
+
+// When a flight holds the thing that this kind of clash is about.
+fn held_during(timing: Timing, kind: Clash, stay: Stay) -> Period {
+  match kind {
+    :same_stand | :overlapping_stand | :neighbor => Period {
+      start: stay.arrival,
+      end: stay.departure + timing.buffer,
+    }
+    :pushback_lane => Period { start: stay.departure, end: stay.departure + timing.pushback }
+  }
+}
+
+fn clash(timing: Timing, kind: Clash, a: Flight, b: Flight) -> Bool {
+  first = held_during(timing, kind, a.stay)
+  second = held_during(timing, kind, b.stay)
+  first.start < second.end and second.start < first.end and clash_in_space(kind, a, b)
 }
 
 // ## A flight and the plan
@@ -116,4 +133,17 @@ pub proof fn wings_stay_clear(
 
   claim if plan.flights.has(wide) { not find(plan, beside).is_empty() }
   claim if plan.flights.has(beside) { not find(plan, wide).is_empty() }
+}
+
+spec fn is_backing_out(timing: Timing, flight: Flight, lane: Name, at: Int) -> Bool {
+  flight.stand.lanes.has(lane) and 0 <= at - flight.stay.departure < timing.pushback
+}
+
+// **Lanes.** A flight that fits never backs into a lane while another is backing into it.
+pub proof fn no_lane_is_used_twice(plan: Plan, flight: Flight, other: Flight, lane: Name, at: Int) {
+  require plan.flights.has(other), other.name != flight.name
+  require is_backing_out(plan.timing, flight, lane, at),
+    is_backing_out(plan.timing, other, lane, at)
+
+  claim not find(plan, flight).is_empty()
 }

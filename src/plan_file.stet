@@ -7,8 +7,10 @@ type Minutes = Int where 0 <= it <= airport.max_gap_minutes
 
 data PlanFile is Json {
   buffer_minutes: Minutes,
+  pushback_minutes: Minutes,
   stands: List<StandEntry>,
   neighbor_limits: List<LimitEntry>,
+  pushback_lanes: List<LaneEntry>,
   flights: List<FlightEntry>,
 }
 
@@ -26,6 +28,8 @@ data LimitEntry is Json {
   neighbor_max_size: SizeCode?,
 }
 
+data LaneEntry is Json { name: Name, stands: List<Name> }
+
 data FlightEntry is Json {
   name: Name,
   size: SizeCode,
@@ -38,6 +42,7 @@ data FlightEntry is Json {
 pub type Invalid =
   | bad_json(json.Error)
   | repeated_stand(Name)
+  | repeated_lane(Name)
   | repeated_flight(Name)
   | unknown_stand(Name)
   | part_is_combined(stand: Name, part: Name)
@@ -49,6 +54,7 @@ pub Invalid is Shown {
     match self {
       :bad_json(reason) => "{reason}"
       :repeated_stand(name) => "stand {name} is listed twice"
+      :repeated_lane(name) => "lane {name} is listed twice"
       :repeated_flight(name) => "flight {name} is listed twice"
       :unknown_stand(name) => "there's no stand {name}"
       :part_is_combined(stand, part) => "stand {stand} combines {part}, which is combined itself"
@@ -64,7 +70,8 @@ pub fn parse(contents: [u8]) -> Plan fails Invalid {
   check_stands(file)
   stands = build_stands(file)
   flights = build_flights(file.flights, stands)
-  Plan { timing: Timing { buffer: file.buffer_minutes * 60_000 }, stands, flights }
+  timing = Timing { buffer: file.buffer_minutes * 60_000, pushback: file.pushback_minutes * 60_000 }
+  Plan { timing, stands, flights }
 }
 
 // A misspelled name would silently turn a check off, so every name has to be a stand's.
@@ -87,6 +94,14 @@ fn check_stands(file: PlanFile) fails Invalid {
     if not is_combined.has(limit.neighbor) { fail :unknown_stand(limit.neighbor) }
     if limit.stand == limit.neighbor { fail :own_neighbor(limit.stand) }
   }
+
+  var lane_names = Set<Name>()
+  for lane in file.pushback_lanes {
+    if not lane_names.add(lane.name) { fail :repeated_lane(lane.name) }
+    for name in lane.stands {
+      if not is_combined.has(name) { fail :unknown_stand(name) }
+    }
+  }
 }
 
 // An aircraft on a combined stand is on each of its parts too, so it takes on their rules.
@@ -96,11 +111,13 @@ fn build_stands(file: PlanFile) -> Map<Name, Frozen<Stand>> {
   var stands = Map<Name, Frozen<Stand>>()
   for entry in file.stands {
     limits = file.neighbor_limits.filter(limit => entry.covers(limit.stand))
+    lanes = file.pushback_lanes.filter(lane => lane.stands.any(name => entry.covers(name)))
     stands[entry.name] = Frozen.of(Stand {
       name: entry.name,
       max_size: entry.max_size,
       routes: entry.arrival_routes,
       parts: entry.combines,
+      lanes: lanes.map(lane => lane.name),
       neighbor_limits: limits.map(limit => NeighborLimit {
         from_size: limit.from_size,
         neighbor: limit.neighbor,

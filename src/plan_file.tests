@@ -15,6 +15,8 @@ test "a plan that doesn't make sense is refused" {
   expect parse_changed(`"neighbor": "14"`, `"neighbor": "15"`) fails :unknown_stand("15")
   expect parse_changed(`{"stand": "12"`, `{"stand": "2"`) fails :unknown_stand("2")
   expect parse_changed(`"neighbor": "14"`, `"neighbor": "12"`) fails :own_neighbor("12")
+  expect parse_changed(`["12", "14"]`, `["12", "41"]`) fails :unknown_stand("41")
+  expect parse_changed(`"east"`, `"west"`) fails :repeated_lane("west")
   expect parse_changed("T10:00", "T08:00") fails :departs_too_soon("EK29")
 }
 

@@ -66,6 +66,18 @@ test "a limit with no size closes the neighbor" {
   expect ask("LM44", "12", "06:00", "07:00", `,"size":"C"`).summary() == ""
 }
 
+test "two flights can't back into one lane at once" {
+  expect ask("LM44", "12", "07:00", "07:35").summary() == ""
+  expect ask("LM44", "12", "07:00", "07:36").summary() == "pushback_lane KL07"
+  expect ask("LM44", "12", "07:00", "07:44").summary() == "pushback_lane KL07"
+  expect ask("LM44", "12", "07:00", "07:45").summary() == ""
+  expect ask("LM44", "11", "07:00", "07:40").summary() == ""
+}
+
+test "a combined stand uses its parts' lanes, and each broken rule is listed" {
+  expect ask("BA85", "11", "09:00", "10:00").summary() == "neighbor EK29, pushback_lane EK29"
+}
+
 test "a flight isn't in its own way" { expect ask("BA85", "11", "12:30", "14:30").summary() == "" }
 
 test "times in different zones are compared as instants" {
