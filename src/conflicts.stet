@@ -14,6 +14,8 @@ fn lacks_route(flight: Flight) -> Bool {
   flight.route is not :no_passengers and not flight.stand.routes.has(flight.route)
 }
 
+pub fn suits_stand(flight: Flight) -> Bool { not is_too_large(flight) and not lacks_route(flight) }
+
 // ## Two flights
 
 fn stands_overlap(a: Stand, b: Stand) -> Bool {
@@ -60,7 +62,15 @@ fn clash(timing: Timing, kind: Clash, a: Flight, b: Flight) -> Bool {
 
 // ## A flight and the plan
 
+// Whether a flight passes every check.
+pub spec fn passes(plan: Plan, flight: Flight) -> Bool {
+  suits_stand(flight) and every other in plan.flights {
+    every kind: Clash { not clash(plan.timing, kind, flight, other) }
+  }
+}
+
 pub fn find(plan: Plan, flight: Flight) -> List<Conflict> {
+  claim result.is_empty() == passes(plan, flight)
   claim result.has(:too_large) == is_too_large(flight)
   claim result.has(:no_arrival_route) == lacks_route(flight)
 
@@ -88,6 +98,36 @@ pub fn find(plan: Plan, flight: Flight) -> List<Conflict> {
 
   found
 }
+
+// A range of shifts to a flight's times, in milliseconds, without its ends. A delay is positive.
+pub data Blocked { above: Int, below: Int }
+
+pub fn Blocked.has(self, shift: Int) -> Bool { @above < shift < @below }
+
+// The shifts that would make the flight clash with another.
+pub fn blocked_shifts(plan: Plan, flight: Flight) -> List<Blocked> {
+  claim every stay: Stay {
+    if stay.departure - stay.arrival == flight.stay.departure - flight.stay.arrival {
+      passes(plan, Flight { ..flight, stay })
+        == (suits_stand(flight)
+          and every range in result { not range.has(stay.arrival - flight.stay.arrival) })
+    }
+  }
+
+  var ranges = List<Blocked>()
+  for other in plan.flights {
+    for kind in Clash.all {
+      if not clash_in_space(kind, flight, other) { continue }
+      ours = held_during(plan.timing, kind, flight.stay)
+      theirs = held_during(plan.timing, kind, other.stay)
+      ranges.push(Blocked { above: theirs.start - ours.end, below: theirs.end - ours.start })
+    }
+  }
+
+  ranges
+}
+
+// ## What the checks guarantee
 
 // **Symmetry.** Conflicts are the same whichever flight is asked about.
 pub proof fn conflicts_are_mutual(plan: Plan, a: Flight, b: Flight, kind: Clash) {

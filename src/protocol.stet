@@ -1,8 +1,9 @@
 // Turns a request into its reply. Each is one JSON object, which README.md describes.
 import json { Json }
 import time
-import ./airport { Flight, Instant, Name, Plan, Route, SizeCode }
+import ./airport { Flight, Instant, Name, Plan, Route, SizeCode, Stay }
 import ./conflicts { Conflict }
+import ./times
 
 pub const max_datagram_size = 65_507  // The most that UDP carries over IPv4.
 
@@ -20,7 +21,16 @@ data Request is Json {
   arrival_route: Route?,
 }
 
-data Answer is Json { reply_to: Int, fits: Bool, conflicts: List<ConflictEntry> }
+// Only a flight that doesn't fit gets suggestions.
+data Answer is Json {
+  reply_to: Int,
+  fits: Bool,
+  conflicts: List<ConflictEntry>,
+  earlier: StayEntry? = none,
+  later: StayEntry? = none,
+}
+
+data StayEntry is Json { arrival: time.Timestamp, departure: time.Timestamp }
 
 // If the conflict is with another flight, the entry says where and when that one is planned.
 data ConflictEntry is Json {
@@ -47,12 +57,22 @@ pub fn respond(plan: Plan, header: Header, datagram: [u8]) -> Text {
     return json.encode(ErrorReply { reply_to: header.id, error: refusal.problem, detail })
   }
 
+  json.encode(answer(plan, header.id, flight))
+}
+
+fn answer(plan: Plan, reply_to: Int, flight: Flight) -> Answer {
+  claim result.fits == conflicts.passes(plan, flight)
+
   found = conflicts.find(plan, flight)
-  json.encode(Answer {
-    reply_to: header.id,
-    fits: found.is_empty(),
+  if found.is_empty() { return Answer { reply_to, fits: true, conflicts: [] } }
+
+  Answer {
+    reply_to,
+    fits: false,
     conflicts: found.map(conflict => conflict_entry(conflict)),
-  })
+    earlier: times.nearest(plan, flight, :earlier).map(stay => stay_entry(stay)),
+    later: times.nearest(plan, flight, :later).map(stay => stay_entry(stay)),
+  }
 }
 
 fn proposed_flight(plan: Plan, datagram: [u8]) -> Flight fails Refusal {
@@ -89,6 +109,10 @@ fn conflict_entry(conflict: Conflict) -> ConflictEntry {
       departure: timestamp(other.stay.departure),
     }
   }
+}
+
+fn stay_entry(stay: Stay) -> StayEntry {
+  StayEntry { arrival: timestamp(stay.arrival), departure: timestamp(stay.departure) }
 }
 
 fn timestamp(at: Instant) -> time.Timestamp { time.Timestamp.of(Moment.from_ms(at)) }

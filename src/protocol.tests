@@ -17,6 +17,12 @@ fn Answer.summary(self) -> Text {
   @conflicts.map(conflict => conflict.summary()).join(", ")
 }
 
+fn StayEntry.summary(self) -> Text { "{"{@arrival}"[11..16]}-{"{@departure}"[11..16]}" }
+
+fn Answer.times(self) -> Text {
+  "{@earlier?.summary() else "none"} or {@later?.summary() else "none"}"
+}
+
 fn problem_with(datagram: Str) -> Problem {
   json.decode_strict<ErrorReply>(reply_to(datagram)).error
 }
@@ -86,6 +92,30 @@ test "times in different zones are compared as instants" {
     `{"rule":"overlapping_stand","flight":"EK29","stand":"10",`
       + `"arrival":"2027-01-07T08:00:00Z","departure":"2027-01-07T10:00:00Z"}`
   )
+}
+
+test "the nearest times keep the stay's length, and clear every flight in the way" {
+  expect ask("AF12", "10L", "07:30", "08:30").times() == "06:45-07:45 or 10:15-11:15"
+  expect ask("LM44", "12", "07:00", "07:41").times() == "06:54-07:35 or 07:04-07:45"
+}
+
+test "a gap is used only if the stay and both buffers fit in it" {
+  expect ask("KL07", "11", "09:00", "10:30", `,"size":"D"`).times() == "06:15-07:45 or 10:15-11:45"
+  expect ask("KL07", "11", "09:00", "10:31", `,"size":"D"`).times() == "06:14-07:45 or 14:15-15:46"
+}
+
+test "no time is suggested for a flight that fits, or a stand that never will" {
+  expect ask("AF12", "14", "20:00", "21:00").times() == "none or none"
+  expect ask("EK29", "11", "12:00", "13:00").times() == "none or none"
+  expect ask("AF12", "12", "15:00", "16:00").times() == "none or none"
+}
+
+test "no time is suggested beyond the calendar's ends" {
+  endless = request("KL07", "11", "00:00", "23:59")
+    .replace("2027-01-07T00", "0000-01-01T00")
+    .replace("2027-01-07T23", "9999-12-31T23")
+  reply = json.decode_strict<Answer>(reply_to(endless))
+  expect reply.summary() == "same_stand BA85" and reply.times() == "none or none"
 }
 
 test "a request can change the aircraft, or describe a flight that isn't in the plan" {

@@ -1,0 +1,69 @@
+// Finds the nearest times at which a flight could use its proposed stand, for a stay of the same
+// length.
+import ./airport { Flight, Instant, Plan, Stay }
+import ./conflicts { Blocked }
+
+pub type Direction = earlier | later
+
+// How far `to` is from `from`. It's negative if `to` is in the other direction.
+spec fn distance(direction: Direction, from: Stay, to: Stay) -> Int {
+  if direction is :later { to.arrival - from.arrival } else { from.arrival - to.arrival }
+}
+
+spec fn is_workable(plan: Plan, flight: Flight, direction: Direction, stay: Stay) -> Bool {
+  stay.departure - stay.arrival == flight.stay.departure - flight.stay.arrival
+    and distance(direction, flight.stay, stay) >= 0
+    and conflicts.passes(plan, Flight { ..flight, stay })
+}
+
+// Returns none if no time would do, as when the stand is too small.
+pub fn nearest(plan: Plan, flight: Flight, direction: Direction) -> Stay? {
+  // **Times.** A suggested time passes every check.
+  claim if result is some(stay) { is_workable(plan, flight, direction, stay) }
+
+  // If any time does, then one is suggested, and it's at least as near.
+  claim every stay: Stay {
+    if is_workable(plan, flight, direction, stay) {
+      result is some(best)
+        and distance(direction, flight.stay, best) <= distance(direction, flight.stay, stay)
+    }
+  }
+
+  if not conflicts.suits_stand(flight) { return none }
+  blocked = conflicts.blocked_shifts(plan, flight).map(range => facing(direction, range))
+  free = first_free(blocked)
+  prove every stay: Stay {
+    if is_workable(plan, flight, direction, stay) { free <= distance(direction, flight.stay, stay) }
+  } by {
+    prove if is_workable(plan, flight, direction, stay) {
+      every range in blocked { not range.has(distance(direction, flight.stay, stay)) }
+    }
+  }
+
+  shift = if direction is :later { free } else { -free }
+  arrival = try Instant.of(flight.stay.arrival + shift)
+  departure = try Instant.of(flight.stay.departure + shift)
+  Stay { arrival, departure }
+}
+
+// Measures a range of shifts in this direction, so that one search serves both.
+fn facing(direction: Direction, range: Blocked) -> Blocked {
+  if direction is :later { range } else { Blocked { above: -range.below, below: -range.above } }
+}
+
+// Returns the smallest shift, from 0 up, that none of the ranges has.
+fn first_free(blocked: [Blocked]) -> Int {
+  claim result >= 0 and every range in blocked { not range.has(result) }
+  claim every shift in 0..result {
+    any range in blocked { range.has(shift) }
+  }
+
+  ranges = blocked.sorted_by(range => range.above)
+  var free = 0
+  for range in ranges {
+    if range.above >= free { break }
+    free = max(free, range.below)
+  }
+
+  free
+}
