@@ -67,6 +67,8 @@ pub fn Stand.covers(self, name: Name) -> Bool { @name == name or @parts.has(name
 // A flight on a stand, either as it's planned or as it's proposed.
 pub data Flight { name: Name, size: SizeCode, route: Route, stand: Frozen<Stand>, stay: Stay }
 
+pub fn Flight.on(self, stand: Frozen<Stand>) -> Flight { Flight { ..self, stand } }
+
 pub const max_gap_minutes = 24 * 60
 
 // A time that has to pass between two events, in milliseconds.

@@ -60,6 +60,10 @@ fn clash(timing: Timing, kind: Clash, a: Flight, b: Flight) -> Bool {
   first.start < second.end and second.start < first.end and clash_in_space(kind, a, b)
 }
 
+pub fn clash_at_all(timing: Timing, a: Flight, b: Flight) -> Bool {
+  Clash.all.any(kind => clash(timing, kind, a, b))
+}
+
 // ## A flight and the plan
 
 // Whether a flight passes every check.
@@ -97,6 +101,17 @@ pub fn find(plan: Plan, flight: Flight) -> List<Conflict> {
   }
 
   found
+}
+
+// Whether both flights would pass every check, if both replaced their places in the plan.
+pub fn pass_together(plan: Plan, a: Flight, b: Flight) -> Bool {
+  suits_stand(a)
+    and suits_stand(b)
+    and not clash_at_all(plan.timing, a, b)
+    and plan.flights.all(other => {
+      is_in_the_way = clash_at_all(plan.timing, a, other) or clash_at_all(plan.timing, b, other)
+      not is_in_the_way or other.name == a.name or other.name == b.name
+    })
 }
 
 // A range of shifts to a flight's times, in milliseconds, without its ends. A delay is positive.

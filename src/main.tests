@@ -24,7 +24,7 @@ test "a request is answered, and anything else is ignored" {
     for noise in ["hello", "[]", `{"reply_to":1}`] { expect send("screen", noise) == "" }
 
     expect send("screen", request("AF12", "14", "20:00", "21:00"))
-      == `{"reply_to":1,"fits":true,"conflicts":[]}`
+      == `{"reply_to":1,"fits":true,"conflicts":[],"swaps":[]}`
   })
 }
 

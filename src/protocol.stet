@@ -3,6 +3,7 @@ import json { Json }
 import time
 import ./airport { Flight, Instant, Name, Plan, Route, SizeCode, Stay }
 import ./conflicts { Conflict }
+import ./swaps { Swap }
 import ./times
 
 pub const max_datagram_size = 65_507  // The most that UDP carries over IPv4.
@@ -28,7 +29,11 @@ data Answer is Json {
   conflicts: List<ConflictEntry>,
   earlier: StayEntry? = none,
   later: StayEntry? = none,
+  swaps: List<SwapEntry> = [],
 }
+
+// The flight would go to `stand`, and `other_flight` would go to `other_stand`.
+data SwapEntry is Json { stand: Name, other_flight: Name, other_stand: Name }
 
 data StayEntry is Json { arrival: time.Timestamp, departure: time.Timestamp }
 
@@ -72,6 +77,7 @@ fn answer(plan: Plan, reply_to: Int, flight: Flight) -> Answer {
     conflicts: found.map(conflict => conflict_entry(conflict)),
     earlier: times.nearest(plan, flight, :earlier).map(stay => stay_entry(stay)),
     later: times.nearest(plan, flight, :later).map(stay => stay_entry(stay)),
+    swaps: swaps.find(plan, flight).map(swap => swap_entry(swap)),
   }
 }
 
@@ -108,6 +114,14 @@ fn conflict_entry(conflict: Conflict) -> ConflictEntry {
       arrival: timestamp(other.stay.arrival),
       departure: timestamp(other.stay.departure),
     }
+  }
+}
+
+fn swap_entry(swap: Swap) -> SwapEntry {
+  SwapEntry {
+    stand: swap.flight.stand.name,
+    other_flight: swap.other.name,
+    other_stand: swap.other.stand.name,
   }
 }
 

@@ -23,6 +23,10 @@ fn Answer.times(self) -> Text {
   "{@earlier?.summary() else "none"} or {@later?.summary() else "none"}"
 }
 
+fn Answer.trades(self) -> List<Text> {
+  @swaps.map(swap => "{swap.stand}, and {swap.other_flight} to {swap.other_stand}")
+}
+
 fn problem_with(datagram: Str) -> Problem {
   json.decode_strict<ErrorReply>(reply_to(datagram)).error
 }
@@ -116,6 +120,34 @@ test "no time is suggested beyond the calendar's ends" {
     .replace("2027-01-07T23", "9999-12-31T23")
   reply = json.decode_strict<Answer>(reply_to(endless))
   expect reply.summary() == "same_stand BA85" and reply.times() == "none or none"
+}
+
+test "a late flight trades its stand with one that will have left in time" {
+  expect ask("AF12", "10L", "07:00", "08:30").trades() == ["14, and KL07 to 10L"]
+}
+
+test "a flight gets the proposed stand if the one in its way can have its old stand" {
+  expect ask("AF12", "14", "06:30", "07:30").trades() == ["14, and KL07 to 10L"]
+}
+
+test "a flight that's too large trades with one that has a stand to spare" {
+  expect ask("ZZ1", "10L", "15:00", "17:00", `,"size":"D","arrival_route":"domestic"`).trades()
+    == ["12, and LM44 to 10L"]
+}
+
+test "no swap is suggested that would strand the other flight" {
+  // KL07's passengers need passport control, which stand 12 doesn't lead to.
+  expect ask("LM44", "14", "06:00", "07:00").trades().is_empty()
+
+  // BA85 is too large for stand 14.
+  expect ask("KL07", "11", "12:00", "13:00").trades().is_empty()
+}
+
+test "no swap is suggested after which the two flights would be in each other's way" {
+  // An aircraft of size D on stand 12 would close stand 14 to LM44.
+  expect ask("ZZ1", "14", "15:00", "17:00", `,"size":"D","arrival_route":"domestic"`)
+    .trades()
+    .is_empty()
 }
 
 test "a request can change the aircraft, or describe a flight that isn't in the plan" {
