@@ -1,0 +1,233 @@
+// Compares whole replies with a slow model, on small random airports. The model goes minute by
+// minute, works from the plan's file, and calls nothing of the server's.
+import json { Json }
+import random
+import ./plan_file
+import ./protocol
+
+data Airport is Json {
+  buffer_minutes: Int,
+  pushback_minutes: Int,
+  stands: List<Stand>,
+  neighbor_limits: List<Limit>,
+  pushback_lanes: List<Lane>,
+  flights: List<Visit>,
+}
+
+data Stand is Json { name: Text, max_size: Text, arrival_routes: List<Text>, combines: List<Text> }
+data Limit is Json { stand: Text, from_size: Text, neighbor: Text, neighbor_max_size: Text? }
+data Lane is Json { name: Text, stands: List<Text> }
+
+data Visit is Json {
+  name: Text,
+  size: Text,
+  arrival_route: Text,
+  stand: Text,
+  arrival: Moment,
+  departure: Moment,
+}
+
+// ## The model
+
+fn Airport.stand(self, name: Str) -> Stand {
+  @stands.first_where(stand => stand.name == name) else panic("there's no such stand")
+}
+
+fn Airport.ground(self, visit: Visit) -> List<Text> { @stand(visit.stand).combines + [visit.stand] }
+
+fn minutes(from: Moment, to: Moment) -> List<Int> {
+  List.filled_by((to - from).seconds() / 60, i => from.seconds() / 60 + i)
+}
+
+fn meet(a: [Int], b: [Int]) -> Bool { a.any(minute => b.has(minute)) }
+
+fn Airport.parked(self, visit: Visit) -> List<Int> {
+  minutes(visit.arrival, visit.departure + 1m * @buffer_minutes)
+}
+
+fn Airport.backing_out(self, visit: Visit) -> List<Int> {
+  minutes(visit.departure, visit.departure + 1m * @pushback_minutes)
+}
+
+fn Airport.crowds(self, wide: Visit, beside: Visit) -> Bool {
+  @neighbor_limits.any(limit => {
+    @ground(wide).has(limit.stand)
+      and @ground(beside).has(limit.neighbor)
+      and wide.size >= limit.from_size
+      and beside.size > (limit.neighbor_max_size else "")
+  })
+}
+
+fn Airport.rules_broken(self, a: Visit, b: Visit) -> List<Text> {
+  var rules = List<Text>()
+  if a.name == b.name { return rules }
+
+  if meet(@parked(a), @parked(b)) {
+    if a.stand == b.stand {
+      rules.push("same_stand")
+    } else if @ground(a).any(name => @ground(b).has(name)) {
+      rules.push("overlapping_stand")
+    } else if @crowds(a, b) or @crowds(b, a) {
+      rules.push("neighbor")
+    }
+  }
+
+  if meet(@backing_out(a), @backing_out(b)) {
+    share_lane = @pushback_lanes.any(lane => {
+      [a, b].all(visit => @ground(visit).any(name => lane.stands.has(name)))
+    })
+
+    if share_lane { rules.push("pushback_lane") }
+  }
+
+  rules
+}
+
+fn Airport.conflicts(self, visit: Visit) -> List<Text> {
+  stand = @stand(visit.stand)
+  var found = List<Text>()
+  if visit.size > stand.max_size { found.push("too_large ") }
+  if not (stand.arrival_routes + ["no_passengers"]).has(visit.arrival_route) {
+    found.push("no_arrival_route ")
+  }
+
+  found + @flights.flat_map(other => @rules_broken(visit, other).map(rule => "{rule} {other.name}"))
+}
+
+// Every stay is within an hour of every other.
+fn Airport.nearest(self, visit: Visit, step: Duration) -> (Moment, Moment)? {
+  for count in 1..60 {
+    arrival = visit.arrival + step * count
+    departure = visit.departure + step * count
+    if @conflicts(Visit { ..visit, arrival, departure }).is_empty() { return (arrival, departure) }
+  }
+
+  none
+}
+
+// Makes each trade in a copy of the plan, and asks about both flights again.
+fn Airport.swaps(self, visit: Visit) -> List<Text> {
+  old_stand = @flights.first_where(flight => flight.name == visit.name)?.stand else visit.stand
+  var found = List<Text>()
+  for other in @flights {
+    var trades: List<(Text, Text)> = [(other.stand, visit.stand)]
+    if old_stand != visit.stand { trades.push((visit.stand, old_stand)) }
+
+    for (ours, theirs) in trades {
+      moved: List<Visit> = [Visit { ..visit, stand: ours }, Visit { ..other, stand: theirs }]
+      if @rules_broken(moved[0], other).is_empty() { continue }
+      rest = @flights.filter(flight => flight.name != visit.name and flight.name != other.name)
+      after = Airport { ..self, flights: rest + moved }
+      if moved.all(flight => after.conflicts(flight).is_empty()) {
+        found.push("{ours} {other.name} {theirs}")
+      }
+    }
+  }
+
+  found
+}
+
+// ## Random airports
+
+// P and Q are combined stands that share stand 2.
+const stand_names: List<Text> = ["1", "2", "3", "4", "5", "P", "Q"]
+const sizes: List<Text> = ["A", "B", "C", "D", "E", "F"]
+
+fn pick(edit rng: random.Rng, choices: [Text]) -> Text { choices[rng.below(choices.size)] }
+
+fn random_visit(edit rng: random.Rng, name: Str) -> Visit {
+  arrival = Moment.epoch() + 1m * rng.below(20)
+  Visit {
+    name,
+    size: pick(edit rng, sizes),
+    arrival_route: pick(edit rng, ["domestic", "passport_control", "no_passengers"]),
+    stand: pick(edit rng, stand_names),
+    arrival,
+    departure: arrival + 1m * (1 + rng.below(10)),
+  }
+}
+
+fn random_stand(edit rng: random.Rng, name: Str) -> Stand {
+  routes: List<Text> = ["domestic", "passport_control"]
+  Stand {
+    name,
+    max_size: max(pick(edit rng, sizes), pick(edit rng, sizes[3..])),
+    arrival_routes: routes.filter(_ => rng.below(6) > 0),
+    combines: match name {
+      "P" => ["1", "2"]
+      "Q" => ["2", "3"]
+      else => []
+    },
+  }
+}
+
+fn random_limit(edit rng: random.Rng) -> Limit {
+  stand = pick(edit rng, stand_names)
+  Limit {
+    stand,
+    from_size: pick(edit rng, sizes),
+    neighbor: pick(edit rng, stand_names.filter(name => name != stand)),
+    neighbor_max_size: if rng.below(4) == 0 { none } else { pick(edit rng, sizes) },
+  }
+}
+
+fn random_airport(edit rng: random.Rng) -> Airport {
+  Airport {
+    buffer_minutes: rng.below(4),
+    pushback_minutes: rng.below(6),
+    stands: stand_names.map(name => random_stand(edit rng, name)),
+    neighbor_limits: List.filled_by(rng.below(8), _ => random_limit(edit rng)),
+    pushback_lanes: List.filled_by(rng.below(3), i => {
+      Lane { name: "lane{i}", stands: stand_names.filter(_ => rng.below(3) == 0) }
+    }),
+    flights: List.filled_by(rng.below(8), i => random_visit(edit rng, "F{i}")),
+  }
+}
+
+// ## The comparison
+
+data Reply is Json {
+  fits: Bool,
+  conflicts: List<Conflict>,
+  earlier: Times?,
+  later: Times?,
+  swaps: List<Swap>,
+}
+
+data Conflict is Json { rule: Text, flight: Text = "" }
+data Times is Json { arrival: Moment, departure: Moment }
+data Swap is Json { stand: Text, other_flight: Text, other_stand: Text }
+
+fn ask(airport: Airport, visit: Visit) -> Reply {
+  request = json.encode(visit).replace(`"name"`, `"id":1,"flight"`)
+  plan = plan_file.parse(json.encode(airport))
+  json.decode<Reply>(protocol.respond(plan, protocol.Header { id: 1 }, request))
+}
+
+test "replies match the model's" {
+  var seen = Map<Text, Int>()
+  for seed in 0..2_000 {
+    var rng = random.new(u64(seed))
+    airport = random_airport(edit rng)
+    visit = random_visit(edit rng, "F0")
+    reply = ask(airport, visit)
+
+    conflicts = airport.conflicts(visit)
+    expect reply.fits == conflicts.is_empty()
+    expect reply.conflicts.map(conflict => "{conflict.rule} {conflict.flight}") == conflicts
+    if reply.fits { continue }
+
+    expect reply.earlier.map(it => (it.arrival, it.departure)) == airport.nearest(visit, -1m)
+    expect reply.later.map(it => (it.arrival, it.departure)) == airport.nearest(visit, 1m)
+    expect reply.swaps.map(it => "{it.stand} {it.other_flight} {it.other_stand}").sorted()
+      == airport.swaps(visit).sorted()
+
+    for conflict in reply.conflicts { seen.increment(conflict.rule) }
+    for swap in reply.swaps {
+      seen.increment(if swap.stand == visit.stand { "swap to proposed" } else { "swap elsewhere" })
+    }
+  }
+
+  // All six rules and both kinds of swap came up often.
+  expect seen.size == 8 and seen.all((_, count) => count >= 50)
+}
