@@ -8,6 +8,10 @@ import ./times
 
 pub const max_datagram_size = 65_507  // The most that UDP carries over IPv4.
 
+// With the longest names, this many come to about 53 KB.
+const max_conflicts_listed = 200
+const max_swaps_listed = 100
+
 // What makes a datagram a request. A reply has no `id`, so two servers can't be set answering each
 // other forever.
 pub data Header is Json { id: Int }
@@ -30,6 +34,8 @@ data Answer is Json {
   earlier: StayEntry? = none,
   later: StayEntry? = none,
   swaps: List<SwapEntry> = [],
+  conflicts_left_out: Size? = none,
+  swaps_left_out: Size? = none,
 }
 
 // The flight would go to `stand`, and `other_flight` would go to `other_stand`.
@@ -71,14 +77,21 @@ fn answer(plan: Plan, reply_to: Int, flight: Flight) -> Answer {
   found = conflicts.find(plan, flight)
   if found.is_empty() { return Answer { reply_to, fits: true, conflicts: [] } }
 
+  trades = swaps.find(plan, flight)
   Answer {
     reply_to,
     fits: false,
-    conflicts: found.map(conflict => conflict_entry(conflict)),
+    conflicts: found.first_items(max_conflicts_listed).map(conflict => conflict_entry(conflict)),
     earlier: times.nearest(plan, flight, :earlier).map(stay => stay_entry(stay)),
     later: times.nearest(plan, flight, :later).map(stay => stay_entry(stay)),
-    swaps: swaps.find(plan, flight).map(swap => swap_entry(swap)),
+    swaps: trades.first_items(max_swaps_listed).map(swap => swap_entry(swap)),
+    conflicts_left_out: excess(found.size, max_conflicts_listed),
+    swaps_left_out: excess(trades.size, max_swaps_listed),
   }
+}
+
+fn excess(count: Size, limit: Size) -> Size? {
+  if count > limit { count - limit } else { none }
 }
 
 fn proposed_flight(plan: Plan, datagram: [u8]) -> Flight fails Refusal {

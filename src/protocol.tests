@@ -1,3 +1,4 @@
+import ./airport { Stand, Timing }
 import ./sample { request }
 
 fn reply_to(datagram: Str) -> Text {
@@ -169,4 +170,32 @@ test "a request that can't be checked is told why" {
 test "a reply isn't taken for a request" {
   expect read_header(reply_to(request("AF12", "14", "20:00", "21:00"))) is none
   expect read_header(reply_to(`{"id":1}`)) is none
+}
+
+fn longest_name(prefix: Str, number: Int) -> Name {
+  "{prefix}{number}".pad_end(airport.max_name_size, '_')
+}
+
+test "the largest answer fits in a datagram, and says how much it left out" {
+  stand = Stand { name: "any", max_size: :f, routes: [], parts: [], lanes: [], neighbor_limits: [] }
+  stay = Stay { arrival: 1, departure: 1_001 }
+  flight = Flight { name: "any", size: :f, route: :no_passengers, stand: Frozen.of(stand), stay }
+
+  // Each small stand has a flight that could move to the combined one.
+  small = List.filled_by(300, i => Frozen.of(Stand { ..stand, name: longest_name("small", i) }))
+  parts = List.filled_by(300, i => Frozen.of(Stand { ..stand, name: longest_name("part", i) }))
+  combined =
+    Frozen.of(Stand { ..stand, name: longest_name("all", 0), parts: parts.map(it => it.name) })
+
+  // The flights on the combined stand's parts arrive after those on the small stands have left.
+  later = Stay { arrival: 2_001, departure: 3_001 }
+  flights = small.map(it => Flight { ..flight.on(it), name: it.name })
+    + parts.map(it => Flight { ..flight.on(it), name: it.name, stay: later })
+  plan = Plan { timing: Timing { buffer: 0, pushback: 0 }, stands: Map(), flights }
+
+  proposed = Flight { ..flight.on(combined), stay: Stay { arrival: 1, departure: 3_001 } }
+  reply = answer(plan, Int.min_value(), proposed)
+  expect reply.conflicts.size == 200 and reply.conflicts_left_out == 100
+  expect reply.swaps.size == 100 and reply.swaps_left_out == 200
+  expect json.encode(reply).size <= max_datagram_size
 }
