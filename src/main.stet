@@ -7,8 +7,7 @@ import io
 import net
 import serving
 import tasks
-import ./airport { Plan }
-import ./plan_file
+import ./current_plan { Current }
 import ./protocol
 
 data Options is cli.Cli {
@@ -30,21 +29,22 @@ fn next_datagram(socket: net.Socket) -> tasks.Next<Datagram> {
   }
 }
 
-fn handle_datagram(socket: net.Socket, plan: Plan, datagram: Datagram) {
+fn handle_datagram(socket: net.Socket, plan_path: Path, datagram: Datagram) {
   header = protocol.read_header(datagram.bytes) else return
-  reply = protocol.respond(plan, header, datagram.bytes)
+  loaded = Current.get()
+  reply = protocol.respond(loaded.plan, loaded.is_stale(plan_path), header, datagram.bytes)
 
   // A screen asks again if it gets no reply.
   _ = Udp.reply(socket, datagram.sender, reply)
 }
 
 // Returns true if it was canceled, and false if the socket failed.
-fn serve(socket: net.Socket, plan: Plan) -> Bool {
+fn serve(socket: net.Socket, plan_path: Path) -> Bool {
   tasks.workers<Datagram>(
     max_tasks: max_requests_at_once,
     limits: tasks.request_limits,
     () => next_datagram(socket),
-    datagram => handle_datagram(socket, plan, datagram),
+    datagram => handle_datagram(socket, plan_path, datagram),
   )
   tasks.is_canceled()
 }
@@ -55,7 +55,8 @@ fn main() -> u8 {
     return cli.report(e)
   }
 
-  plan = plan_file.parse(io.read(file.path())) catch e { return io.report(2, "standfit: {e}") }
+  plan_path = file.path()
+  loaded = current_plan.load(plan_path) catch e { return io.report(2, "standfit: {e}") }
   _serving = serving.begin()
   socket = net.listen_udp(address.host, address.port) catch e {
     return io.report(1, "standfit: {e}")
@@ -63,7 +64,11 @@ fn main() -> u8 {
 
   port = LocalPort.of_socket(socket) else panic("a socket that's listening has a port")
   Console.line("listening on {address.line_with_port(port)}")
-  was_told_to_stop =
-    tasks.cancel_when(() => serve(socket, plan), () => { _ = Signal.wait_for_term() })
-  if was_told_to_stop { 0 } else { io.report(1, "standfit: the socket failed") }
+  with Current = loaded {
+    was_told_to_stop = tasks.cancel_when(
+      () => tasks.cancel_when(() => serve(socket, plan_path), () => current_plan.follow(plan_path)),
+      () => { _ = Signal.wait_for_term() },
+    )
+    if was_told_to_stop { 0 } else { io.report(1, "standfit: the socket failed") }
+  }
 }

@@ -1,5 +1,8 @@
 // These tests run the real main on a simulated network, disk and clock.
-import server/scenarios { checkpoint, send_sigterm, udp_connect_to, write_bytes }
+import json
+import server/scenarios {
+  checkpoint, remove_file, send_sigterm, udp_connect_to, wait, write_bytes, write_file,
+}
 import ./sample { request }
 
 with scenarios
@@ -24,7 +27,67 @@ test "a request is answered, and anything else is ignored" {
     for noise in ["hello", "[]", `{"reply_to":1}`] { expect send("screen", noise) == "" }
 
     expect send("screen", request("AF12", "14", "20:00", "21:00"))
-      == `{"reply_to":1,"fits":true,"conflicts":[],"swaps":[]}`
+      == `{"reply_to":1,"stale_plan":false,"fits":true,"conflicts":[],"swaps":[]}`
+  })
+}
+
+// KL07 has stand 14 until 07:40 in the example plan, and until 20:40 in this one.
+fn delayed_plan() -> Text { sample.plan_json.replace("T07:40", "T20:40") }
+
+// Asks for stand 14 in the evening, and returns what the reply says of the plan and the fit.
+fn ask_for_14(screen: Str) -> Text {
+  reply = json.parse(send(screen, request("AF12", "14", "20:00", "21:00")))
+  age = if reply.at("stale_plan").bool() { "stale" } else { "current" }
+  "{age} {if reply.at("fits").bool() { "fits" } else { "conflict" }}"
+}
+
+test "a new plan is taken up, and answers are marked as stale until it is" {
+  with_server(() => {
+    expect ask_for_14("screen") == "current fits"
+    write_file("plan.json", delayed_plan())
+    expect ask_for_14("screen") == "stale fits"
+    wait(3s)
+    expect ask_for_14("screen") == "current conflict"
+  })
+}
+
+test "while the file is broken, empty or missing, answers are marked as stale" {
+  damage = each("broken", "empty", "missing")
+  with_server(() => {
+    match damage {
+      "broken" => write_file("plan.json", delayed_plan()[..500])
+      "empty" => write_file("plan.json", "")
+      else => remove_file("plan.json")
+    }
+
+    wait(10s)
+    expect ask_for_14("screen") == "stale fits"
+    expect send("screen", request("AF12", "13", "20:00", "21:00")).contains(`"stale_plan":true`)
+
+    write_file("plan.json", delayed_plan())
+    wait(3s)
+    expect ask_for_14("screen") == "current conflict"
+  })
+}
+
+test "screens that ask at once while the plan changes never take the old one for current" {
+  with_server(() => {
+    write_file("plan.json", delayed_plan())
+    replies = simulate(only: [], () => tasks.map_index(6, i => {
+      wait(1s * (i / 2))
+      ask_for_14("screen-{i}")
+    }))
+
+    expect replies.all(reply => reply == "stale fits" or reply == "current conflict")
+    expect replies.has("stale fits") and replies.has("current conflict")
+  })
+}
+
+test "the server doesn't start with a plan that it can't read" {
+  scenarios.run(main, autostart: false, files: [("plan.json", "\{}")], () => {
+    name = each("plan.json", "missing.json")
+    server = scenarios.start_command("--listen 127.0.0.1:8090 --plan {name}")
+    expect server.wait_for_exit(5s) == 2
   })
 }
 

@@ -201,7 +201,7 @@ data Swap is Json { stand: Text, other_flight: Text, other_stand: Text }
 fn ask(airport: Airport, visit: Visit) -> Reply {
   request = json.encode(visit).replace(`"name"`, `"id":1,"flight"`)
   plan = plan_file.parse(json.encode(airport))
-  json.decode<Reply>(protocol.respond(plan, protocol.Header { id: 1 }, request))
+  json.decode<Reply>(protocol.respond(plan, stale_plan: false, protocol.Header { id: 1 }, request))
 }
 
 test "replies match the model's" {

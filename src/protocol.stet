@@ -29,6 +29,7 @@ data Request is Json {
 // Only a flight that doesn't fit gets suggestions.
 data Answer is Json {
   reply_to: Int,
+  stale_plan: Bool,
   fits: Bool,
   conflicts: List<ConflictEntry>,
   earlier: StayEntry? = none,
@@ -54,7 +55,7 @@ data ConflictEntry is Json {
 
 type Problem = bad_request | unknown_flight | unknown_stand
 data Refusal { problem: Problem, detail: Text }
-data ErrorReply is Json { reply_to: Int, error: Problem, detail: Text }
+data ErrorReply is Json { reply_to: Int, stale_plan: Bool, error: Problem, detail: Text }
 
 // The reason for a bad request may quote the request, so it's cut to this many bytes.
 const max_detail_size = 200
@@ -62,24 +63,32 @@ const max_detail_size = 200
 // Returns none if the datagram isn't a request, and so gets no reply.
 pub fn read_header(datagram: [u8]) -> Header? { json.try_decode<Header>(try datagram.utf8()) }
 
-pub fn respond(plan: Plan, header: Header, datagram: [u8]) -> Text {
+pub fn respond(plan: Plan, stale_plan: Bool, header: Header, datagram: [u8]) -> Text {
   flight = proposed_flight(plan, datagram) catch refusal {
     detail = refusal.detail.first_bytes(max_detail_size)
-    return json.encode(ErrorReply { reply_to: header.id, error: refusal.problem, detail })
+    return json.encode(ErrorReply {
+      reply_to: header.id,
+      stale_plan,
+      error: refusal.problem,
+      detail,
+    })
   }
 
-  json.encode(answer(plan, header.id, flight))
+  json.encode(answer(plan, stale_plan, header.id, flight))
 }
 
-fn answer(plan: Plan, reply_to: Int, flight: Flight) -> Answer {
+fn answer(plan: Plan, stale_plan: Bool, reply_to: Int, flight: Flight) -> Answer {
   claim result.fits == conflicts.passes(plan, flight)
 
   found = conflicts.find(plan, flight)
-  if found.is_empty() { return Answer { reply_to, fits: true, conflicts: [] } }
+  if found.is_empty() {
+    return Answer { reply_to, stale_plan, fits: true, conflicts: [] }
+  }
 
   trades = swaps.find(plan, flight)
   Answer {
     reply_to,
+    stale_plan,
     fits: false,
     conflicts: found.first_items(max_conflicts_listed).map(conflict => conflict_entry(conflict)),
     earlier: times.nearest(plan, flight, :earlier).map(stay => stay_entry(stay)),

@@ -2,7 +2,12 @@ import ./airport { Stand, Timing }
 import ./sample { request }
 
 fn reply_to(datagram: Str) -> Text {
-  respond(sample.plan(), read_header(datagram) else panic("that isn't a request"), datagram)
+  respond(
+    sample.plan(),
+    stale_plan: false,
+    read_header(datagram) else panic("that isn't a request"),
+    datagram,
+  )
 }
 
 fn ask(flight: Str, stand: Str, arrival: Str, departure: Str, more: Str = "") -> Answer {
@@ -159,7 +164,7 @@ test "a request can change the aircraft, or describe a flight that isn't in the 
 
 test "a request that can't be checked is told why" {
   expect reply_to(request("AF12", "13", "20:00", "21:00"))
-    == `{"reply_to":1,"error":"unknown_stand","detail":"there's no stand 13"}`
+    == `{"reply_to":1,"stale_plan":false,"error":"unknown_stand","detail":"there's no stand 13"}`
   expect problem_with(request("AF12", "14", "20:00", "20:00")) == :bad_request
   expect problem_with(request("AF12", "14", "20:00", "25:00")) == :bad_request
   expect problem_with(request("AF 12", "14", "20:00", "21:00")) == :bad_request
@@ -194,7 +199,7 @@ test "the largest answer fits in a datagram, and says how much it left out" {
   plan = Plan { timing: Timing { buffer: 0, pushback: 0 }, stands: Map(), flights }
 
   proposed = Flight { ..flight.on(combined), stay: Stay { arrival: 1, departure: 3_001 } }
-  reply = answer(plan, Int.min_value(), proposed)
+  reply = answer(plan, stale_plan: false, Int.min_value(), proposed)
   expect reply.conflicts.size == 200 and reply.conflicts_left_out == 100
   expect reply.swaps.size == 100 and reply.swaps_left_out == 200
   expect json.encode(reply).size <= max_datagram_size
