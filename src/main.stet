@@ -9,6 +9,7 @@ import serving
 import tasks
 import ./current_plan { Current }
 import ./protocol
+import ./tokens
 
 data Options is cli.Cli {
   listen: net.Address,  // where planners' screens send their requests
@@ -29,10 +30,17 @@ fn next_datagram(socket: net.Socket) -> tasks.Next<Datagram> {
   }
 }
 
-fn handle_datagram(socket: net.Socket, plan_path: Path, datagram: Datagram) {
+fn handle_datagram(socket: net.Socket, issuer: tokens.Issuer, plan_path: Path, datagram: Datagram) {
   header = protocol.read_header(datagram.bytes) else return
-  loaded = Current.get()
-  reply = protocol.respond(loaded.plan, loaded.is_stale(plan_path), header, datagram.bytes)
+  sender = datagram.sender.endpoint() else return  // Only a Unix socket's sender has no address.
+  reply = match issuer.judge(sender.address, header, datagram.bytes.size) {
+    :ignore => return
+    :challenge(challenge) => challenge
+    :answer => {
+      loaded = Current.get()
+      protocol.respond(loaded.plan, loaded.is_stale(plan_path), header, datagram.bytes)
+    }
+  }
 
   // A screen asks again if it gets no reply.
   _ = Udp.reply(socket, datagram.sender, reply)
@@ -40,11 +48,12 @@ fn handle_datagram(socket: net.Socket, plan_path: Path, datagram: Datagram) {
 
 // Returns true if it was canceled, and false if the socket failed.
 fn serve(socket: net.Socket, plan_path: Path) -> Bool {
+  issuer = tokens.Issuer()
   tasks.workers<Datagram>(
     max_tasks: max_requests_at_once,
     limits: tasks.request_limits,
     () => next_datagram(socket),
-    datagram => handle_datagram(socket, plan_path, datagram),
+    datagram => handle_datagram(socket, issuer, plan_path, datagram),
   )
   tasks.is_canceled()
 }

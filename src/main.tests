@@ -22,11 +22,35 @@ fn send(screen: Str, datagram: [u8]) -> Text {
   write_bytes(screen, datagram, 1s).bytes().utf8_lossy()
 }
 
+// Sends a request as a screen does the first time: once for a token, and again with it.
+fn ask(screen: Str, request: Str) -> Text {
+  send(screen, with_token(request, send(screen, request)))
+}
+
+fn with_token(request: Str, challenge: Str) -> Text {
+  token = json.parse(challenge).at("token").text()
+  "\{\"token\":\"{token}\",{request[1..]}"
+}
+
+test "a sender without a token learns nothing, and needs a new one after a restart" {
+  with_server(() => {
+    first = request("AF12", "10L", "08:00", "09:00")
+    challenge = send("screen", first)
+    expect challenge.starts_with(`{"reply_to":1,"error":"token_needed","token":"`)
+    expect challenge.size <= first.size and send("screen", `{"id":1}`) == ""
+    expect send("screen", with_token(first, challenge)).contains("EK29")
+
+    send_sigterm()
+    scenarios.start([])
+    expect send("screen", with_token(first, challenge)).contains("token_needed")
+  })
+}
+
 test "a request is answered, and anything else is ignored" {
   with_server(() => {
     for noise in ["hello", "[]", `{"reply_to":1}`] { expect send("screen", noise) == "" }
 
-    expect send("screen", request("AF12", "14", "20:00", "21:00"))
+    expect ask("screen", request("AF12", "14", "20:00", "21:00"))
       == `{"reply_to":1,"stale_plan":false,"fits":true,"conflicts":[],"swaps":[]}`
   })
 }
@@ -36,7 +60,7 @@ fn delayed_plan() -> Text { sample.plan_json.replace("T07:40", "T20:40") }
 
 // Asks for stand 14 in the evening, and returns what the reply says of the plan and the fit.
 fn ask_for_14(screen: Str) -> Text {
-  reply = json.parse(send(screen, request("AF12", "14", "20:00", "21:00")))
+  reply = json.parse(ask(screen, request("AF12", "14", "20:00", "21:00")))
   age = if reply.at("stale_plan").bool() { "stale" } else { "current" }
   "{age} {if reply.at("fits").bool() { "fits" } else { "conflict" }}"
 }
@@ -62,7 +86,7 @@ test "while the file is broken, empty or missing, answers are marked as stale" {
 
     wait(10s)
     expect ask_for_14("screen") == "stale fits"
-    expect send("screen", request("AF12", "13", "20:00", "21:00")).contains(`"stale_plan":true`)
+    expect ask("screen", request("AF12", "13", "20:00", "21:00")).contains(`"stale_plan":true`)
 
     write_file("plan.json", delayed_plan())
     wait(3s)

@@ -14,10 +14,11 @@ const max_swaps_listed = 100
 
 // What makes a datagram a request. A reply has no `id`, so two servers can't be set answering each
 // other forever.
-pub data Header is Json { id: Int }
+pub data Header is Json { id: Int, token: Text? = none }
 
 data Request is Json {
   id: Int,
+  token: Text?,
   flight: Name,
   stand: Name,
   arrival: time.Timestamp,
