@@ -20,7 +20,7 @@ spec fn moves_only_stands(swap: Swap, flight: Flight, other: Flight) -> Bool {
     and swap.other == Flight { ..other, stand: swap.other.stand }
 }
 
-// The swaps that give the flight its proposed stand come first.
+// A swap that gives the flight its proposed stand comes first.
 pub fn find(plan: Plan, flight: Flight) -> List<Swap> {
   // **Swaps.** Once a suggested swap is made, both flights pass every check.
   claim every swap in result {
@@ -39,7 +39,8 @@ pub fn find(plan: Plan, flight: Flight) -> List<Swap> {
     .filter(swap => { conflicts.pass_together(plan, swap.flight, swap.other) })
 }
 
-// A swap only helps if the other flight is in the way, so no other is considered.
+// A swap moves just one other flight, so it only helps on a stand where just one is in the way.
+// That leaves at most one candidate for each stand, however long the stay is.
 fn candidates(plan: Plan, flight: Flight) -> List<Swap> {
   claim every swap in result {
     any other in plan.flights { moves_only_stands(swap, flight, other) }
@@ -48,21 +49,29 @@ fn candidates(plan: Plan, flight: Flight) -> List<Swap> {
   var found = List<Swap>()
 
   // The flight gets the proposed stand, and the other gets the one that it had in the plan.
-  if plan.flight(flight.name) is some(planned) and planned.stand.name != flight.stand.name {
-    for other in plan.flights {
-      if conflicts.clash_at_all(plan.timing, flight, other) {
-        found.push(Swap { flight, other: other.on(planned.stand) })
-      }
-    }
+  if plan.flight(flight.name) is some(planned)
+      and planned.stand.name != flight.stand.name
+      and only_obstacle(plan, flight) is some(other) {
+    found.push(Swap { flight, other: other.on(planned.stand) })
   }
 
   // The flight gets the other's stand, and the other gets the proposed one.
-  for other in plan.flights {
-    moved = flight.on(other.stand)
-    if conflicts.clash_at_all(plan.timing, moved, other) {
+  for name, stand in plan.stands {
+    moved = flight.on(stand)
+    if only_obstacle(plan, moved) is some(other) and other.stand.name == name {
       found.push(Swap { flight: moved, other: other.on(flight.stand) })
     }
   }
 
   found
+}
+
+// The one flight that's in this one's way, or none if there are none or several.
+fn only_obstacle(plan: Plan, flight: Flight) -> Flight? {
+  claim if result is some(other) { plan.flights.has(other) and other.name != flight.name }
+
+  at = try plan.flights.find_where(other => conflicts.clash_at_all(plan.timing, flight, other))
+  has_second =
+    plan.flights[at + 1..].any(other => conflicts.clash_at_all(plan.timing, flight, other))
+  if has_second { none } else { plan.flights[at] }
 }
