@@ -151,6 +151,15 @@ pub proof fn conflicts_are_mutual(plan: Plan, a: Flight, b: Flight, kind: Clash)
   claim find(plan, a).has(:clash(kind, b)) == find(plan, b).has(:clash(kind, a))
 }
 
+// **Size and passports.** A flight that fits has room for its wings, and its passengers can reach
+// passport control if they have to.
+pub proof fn stand_is_suitable(plan: Plan, flight: Flight) {
+  claim if find(plan, flight).is_empty() {
+    flight.size.wingspan <= flight.stand.max_size.wingspan
+      and if flight.route is :passport_control { flight.stand.routes.has(:passport_control) }
+  }
+}
+
 spec fn blocks(timing: Timing, flight: Flight, stand: Name, at: Int) -> Bool {
   (flight.stand.name == stand or flight.stand.parts.has(stand))
     and flight.stay.arrival <= at < flight.stay.departure + timing.buffer

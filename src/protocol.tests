@@ -205,3 +205,22 @@ test "the largest answer fits in a datagram, and says how much it left out" {
   expect reply.swaps.size == 100 and reply.swaps_left_out == 200
   expect json.encode(reply).size <= max_datagram_size
 }
+
+test "a request with any bytes spliced in gets JSON or nothing" (
+  at: u8,
+  removed: u8,
+  noise: List<u8>,
+) {
+  good = request("AF12", "10L", "07:00", "08:30")
+  start = at % good.size
+  datagram = concat([good.bytes[..start], noise, good.bytes[min(start + removed % 4, good.size)..]])
+  header = read_header(datagram) else return
+  reply = respond(sample.plan(), stale_plan: false, header, datagram)
+  expect json.parse(reply).at("reply_to").int() == header.id
+}
+
+test "any times get an answer, or a refusal if they're out of order" (from: Instant, to: Instant) {
+  datagram = `{"id":1,"flight":"AF12","stand":"10L",`
+    + "\"arrival\":\"{timestamp(from)}\",\"departure\":\"{timestamp(to)}\"}"
+  expect reply_to(datagram).contains(if from < to { `"fits"` } else { `"bad_request"` })
+}
