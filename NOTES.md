@@ -21,3 +21,25 @@
 4. Every suggested swap passes all the checks for both flights.
 5. A suggested time passes all the checks, and no nearer time in that direction does.
 6. I'm never given an answer from an old plan without being told so.
+
+## Other rules
+- An aircraft of any size on a combined stand counts as being on each of its smaller stands, so it
+  takes on their lanes and their neighbor limits, in both directions. It doesn't work the other way
+  round. Size and arrival routes are each stand's own.
+- Two combined stands overlap if they share a smaller one. A smaller stand can't itself be combined.
+- A flight may arrive at the very moment that a buffer ends, and push back at the very moment that
+  another pushback ends.
+- Two flights on the same or overlapping stands aren't also reported as neighbors. A lane conflict
+  is reported as well as any other.
+- A plan may already have conflicts. Only those of the proposed flight are reported.
+- A swap is suggested only if the other flight is in the way on the stand that the proposed flight
+  would get. One that gives the flight its proposed stand is first, and the rest follow the plan's
+  order of stands. Conflicts follow its order of flights.
+- The server doesn't look at the clock, so an earlier time may be in the past, and a swap may move
+  an aircraft that has already parked.
+- Times count to the millisecond. The buffer and the pushback may each be from 0 to 1,440 minutes.
+- An unknown field in a request or the plan is refused, as is a name that isn't a stand's.
+- A request without a valid token is ignored if it's shorter than the `token_needed` reply would be.
+  A whole request never is.
+- The server exits with 2 for a bad option or a plan that it can't read at the start, with 1 if it
+  can't listen, and with 0 on SIGTERM.
