@@ -34,10 +34,6 @@ pub fn nearest(plan: Plan, flight: Flight, direction: Direction) -> Stay? {
   free = first_free(blocked)
   prove every stay: Stay {
     if is_workable(plan, flight, direction, stay) { free <= distance(direction, flight.stay, stay) }
-  } by {
-    prove if is_workable(plan, flight, direction, stay) {
-      every range in blocked { not range.has(distance(direction, flight.stay, stay)) }
-    }
   }
 
   shift = if direction is :later { free } else { -free }
