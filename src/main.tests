@@ -75,6 +75,18 @@ test "a new plan is taken up, and answers are marked as stale until it is" {
   })
 }
 
+test "an answer with conflicts is marked as stale too, until the new plan is taken up" {
+  with_server(() => {
+    write_file("plan.json", delayed_plan())
+    wait(3s)
+    expect ask_for_14("screen") == "current conflict"
+    write_file("plan.json", sample.plan_json)
+    expect ask_for_14("screen") == "stale conflict"
+    wait(3s)
+    expect ask_for_14("screen") == "current fits"
+  })
+}
+
 test "while the file is broken, empty or missing, answers are marked as stale" {
   damage = each("broken", "empty", "missing")
   with_server(() => {

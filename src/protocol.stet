@@ -79,6 +79,7 @@ pub fn respond(plan: Plan, stale_plan: Bool, header: Header, datagram: [u8]) -> 
 }
 
 fn answer(plan: Plan, stale_plan: Bool, reply_to: Int, flight: Flight) -> Answer {
+  claim result.reply_to == reply_to and result.stale_plan == stale_plan
   claim result.fits == conflicts.passes(plan, flight)
 
   found = conflicts.find(plan, flight)

@@ -172,6 +172,15 @@ test "a request that can't be checked is told why" {
   expect problem_with(`{"id":1}`) == :bad_request
 }
 
+test "every kind of reply has its request's id, and says whether the plan is stale" {
+  (stand, outcome) = each(("14", `"fits":true`), ("12", `"fits":false`), ("13", `"error":`))
+  stale_plan = each(false, true)
+  datagram = request("AF12", stand, "20:00", "21:00").replace(`"id":1`, `"id":-7`)
+  header = read_header(datagram) else panic("that isn't a request")
+  expect respond(sample.plan(), stale_plan, header, datagram)
+    .starts_with("\{\"reply_to\":-7,\"stale_plan\":{stale_plan},{outcome}")
+}
+
 test "a reply isn't taken for a request" {
   expect read_header(reply_to(request("AF12", "14", "20:00", "21:00"))) is none
   expect read_header(reply_to(`{"id":1}`)) is none
