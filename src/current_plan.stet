@@ -16,6 +16,19 @@ fn Loaded.get(self) -> Loaded { self }
 fn Loaded.set(edit self, take newer: Loaded) { self = newer }
 
 pub fn load(path: Path) -> Loaded {
+  // The stat is taken first. A later one could be that of a file which replaced the one that was
+  // read, and the old plan would then be taken for current.
+  claim before io.stat(_) { io.read never called }
+  claim if succeeds {
+    any io.stat(seen) returned stat { seen == path and stat == result.stat }
+  }
+
+  claim if succeeds {
+    any io.read(from, _) returned contents {
+      from == path and plan_file.parse(contents) returns plan and identical(plan, result.plan)
+    }
+  }
+
   stat = io.stat(path)
   plan = plan_file.parse(io.read(path)) catch plan_file.Invalid(reason) {
     fail settings.invalid("--plan", "{reason}")
@@ -32,6 +45,11 @@ pub fn follow(path: Path) {
 // Whether the file may have changed since this plan was read. That's so for a moment after each
 // change, and for as long as the file is broken or missing.
 pub fn Loaded.is_stale(self, path: Path) -> Bool {
+  // **Stale plans.** A plan is current exactly when its file is there, and looks as it did.
+  claim io.stat called
+  claim result
+    == not any io.stat(seen) returned stat { seen == path and stat is not none and stat == @stat }
+
   stat = io.stat(path) catch _ { return true }
   stat is none or stat != @stat
 }

@@ -1,0 +1,63 @@
+import system { At, FakeDisk }
+import ./sample
+
+const path: Path = "plan.json"
+
+// The example plan has a buffer of 15 minutes.
+fn newer_plan() -> Text {
+  sample.plan_json.replace(`"buffer_minutes": 15`, `"buffer_minutes": 20`)
+}
+
+fn disk_with_plan() -> FakeDisk {
+  var disk = FakeDisk.new()
+  disk.write_file("plan.json", sample.plan_json)
+  disk
+}
+
+with Fs, Disk, FileInfo, FileControl = disk_with_plan()
+
+// Renames a newer plan over the file, just after a read has got the old one's bytes.
+type ReplacedDuringRead {}
+
+ReplacedDuringRead is Fs {
+  forward begin,
+    write,
+    list,
+    list_with_stat,
+    stat_path,
+    prefetch,
+    mkdir,
+    mkdir_above,
+    rename,
+    remove
+
+  fn read(self, at: At, max_bytes: Int) -> Fs.read {
+    contents = Fs.read(at, max_bytes)
+    io.save(path, newer_plan()) catch _ { panic("the fake disk failed") }
+    contents
+  }
+}
+
+test "a plan that's replaced while it's being read isn't taken for current" {
+  loaded = with Fs = ReplacedDuringRead {} { load(path) }
+  expect loaded.plan.timing.buffer == 15 * 60_000 and loaded.is_stale(path)
+
+  reloaded = load(path)
+  expect reloaded.plan.timing.buffer == 20 * 60_000 and not reloaded.is_stale(path)
+}
+
+test "a new file is noticed even if it has the old one's size and time" {
+  loaded = load(path)
+  before = io.stat(path) else panic("there's no plan")
+  io.save(path, newer_plan())
+  after = io.stat(path) else panic("there's no plan")
+  expect after.size == before.size and after.modified == before.modified
+  expect loaded.is_stale(path)
+}
+
+test "a plan is stale if its file can't be looked at" {
+  loaded = load(path)
+  FileInfo.stat.answer_next(:failed(:denied))
+  expect loaded.is_stale(path)
+  expect not loaded.is_stale(path)
+}
