@@ -106,9 +106,9 @@ fn Airport.nearest(self, visit: Visit, step: Duration) -> (Moment, Moment)? {
 }
 
 // Makes each trade in a copy of the plan, and asks about both flights again.
-fn Airport.swaps(self, visit: Visit) -> List<Text> {
+fn Airport.swaps(self, visit: Visit) -> List<Swap> {
   old_stand = @flights.first_where(flight => flight.name == visit.name)?.stand else visit.stand
-  var found = List<Text>()
+  var found = List<Swap>()
   for other in @flights {
     var trades: List<(Text, Text)> = [(other.stand, visit.stand)]
     if old_stand != visit.stand { trades.push((visit.stand, old_stand)) }
@@ -119,12 +119,14 @@ fn Airport.swaps(self, visit: Visit) -> List<Text> {
       rest = @flights.filter(flight => flight.name != visit.name and flight.name != other.name)
       after = Airport { ..self, flights: rest + moved }
       if moved.all(flight => after.conflicts(flight).is_empty()) {
-        found.push("{ours} {other.name} {theirs}")
+        found.push(Swap { stand: ours, other_flight: other.name, other_stand: theirs })
       }
     }
   }
 
-  found
+  // The proposed stand is first, and the rest follow the plan's order.
+  order = [visit.stand] + @stands.map(stand => stand.name)
+  found.sorted_by(swap => order.find(swap.stand) else panic("there's no such stand"))
 }
 
 // ## Random airports
@@ -172,10 +174,13 @@ fn random_limit(edit rng: random.Rng) -> Limit {
 }
 
 fn random_airport(edit rng: random.Rng) -> Airport {
+  // Shuffled, so that the plan's order isn't also that of the names.
+  var stands = stand_names.map(name => random_stand(edit rng, name))
+  rng.shuffle(edit stands)
   Airport {
     buffer_minutes: rng.below(4),
     pushback_minutes: rng.below(6),
-    stands: stand_names.map(name => random_stand(edit rng, name)),
+    stands,
     neighbor_limits: List.filled_by(rng.below(8), _ => random_limit(edit rng)),
     pushback_lanes: List.filled_by(rng.below(3), i => {
       Lane { name: "lane{i}", stands: stand_names.filter(_ => rng.below(3) == 0) }
@@ -204,24 +209,26 @@ fn ask(airport: Airport, visit: Visit) -> Reply {
   json.decode<Reply>(protocol.respond(plan, stale_plan: false, protocol.Header { id: 1 }, request))
 }
 
+fn ask_and_compare(airport: Airport, visit: Visit) -> Reply {
+  reply = ask(airport, visit)
+  conflicts = airport.conflicts(visit)
+  expect reply.fits == conflicts.is_empty()
+  expect reply.conflicts.map(conflict => "{conflict.rule} {conflict.flight}") == conflicts
+  if reply.fits { return reply }
+
+  expect reply.earlier.map(it => (it.arrival, it.departure)) == airport.nearest(visit, -1m)
+  expect reply.later.map(it => (it.arrival, it.departure)) == airport.nearest(visit, 1m)
+  expect reply.swaps == airport.swaps(visit)
+  reply
+}
+
 test "replies match the model's" {
   var seen = Map<Text, Int>()
   for seed in 0..2_000 {
     var rng = random.new(u64(seed))
     airport = random_airport(edit rng)
     visit = random_visit(edit rng, "F0")
-    reply = ask(airport, visit)
-
-    conflicts = airport.conflicts(visit)
-    expect reply.fits == conflicts.is_empty()
-    expect reply.conflicts.map(conflict => "{conflict.rule} {conflict.flight}") == conflicts
-    if reply.fits { continue }
-
-    expect reply.earlier.map(it => (it.arrival, it.departure)) == airport.nearest(visit, -1m)
-    expect reply.later.map(it => (it.arrival, it.departure)) == airport.nearest(visit, 1m)
-    expect reply.swaps.map(it => "{it.stand} {it.other_flight} {it.other_stand}").sorted()
-      == airport.swaps(visit).sorted()
-
+    reply = ask_and_compare(airport, visit)
     for conflict in reply.conflicts { seen.increment(conflict.rule) }
     for swap in reply.swaps {
       seen.increment(if swap.stand == visit.stand { "swap to proposed" } else { "swap elsewhere" })
@@ -230,4 +237,29 @@ test "replies match the model's" {
 
   // All six rules and both kinds of swap came up often.
   expect seen.size == 8 and seen.all((_, count) => count >= 50)
+}
+
+// The test above seldom gets two swaps in one reply. A long stay among short ones often does.
+test "replies with several swaps match the model's, in order" {
+  var with_several = 0
+  for seed in 0..1_000 {
+    var rng = random.new(u64(seed))
+    var airport = random_airport(edit rng)
+    for edit flight in airport.flights {
+      flight.size = "A"
+      flight.arrival_route = "no_passengers"
+      flight.departure = flight.arrival + 1m
+    }
+
+    visit = Visit {
+      ..random_visit(edit rng, "F0"),
+      size: "A",
+      arrival: Moment.epoch(),
+      departure: Moment.epoch() + 25m,
+    }
+
+    if ask_and_compare(airport, visit).swaps.size > 1 { with_several += 1 }
+  }
+
+  expect with_several >= 50
 }

@@ -212,6 +212,8 @@ test "the largest answer fits in a datagram, and says how much it left out" {
   reply = answer(plan, stale_plan: false, Int.min_value(), proposed)
   expect reply.conflicts.size == 200 and reply.conflicts_left_out == 100
   expect reply.swaps.size == 100 and reply.swaps_left_out == 200
+  expect reply.conflicts.filter_map(it => it.flight) == parts[..200].map(it => it.name)
+  expect reply.swaps.map(it => it.stand) == small[..100].map(it => it.name)
   expect json.encode(reply).size <= max_datagram_size
 }
 
