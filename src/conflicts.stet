@@ -151,12 +151,16 @@ pub proof fn conflicts_are_mutual(plan: Plan, a: Flight, b: Flight, kind: Clash)
   claim find(plan, a).has(:clash(kind, b)) == find(plan, b).has(:clash(kind, a))
 }
 
-// **Size and passports.** A flight that fits has room for its wings, and its passengers can reach
-// passport control if they have to.
+// **Size and routes.** A flight that fits has room for its wings, and its passengers have their
+// route, whether it's to passport control or the domestic one.
 pub proof fn stand_is_suitable(plan: Plan, flight: Flight) {
   claim if find(plan, flight).is_empty() {
     flight.size.wingspan <= flight.stand.max_size.wingspan
       and if flight.route is :passport_control { flight.stand.routes.has(:passport_control) }
+  }
+
+  claim if find(plan, flight).is_empty() and flight.route is :domestic {
+    flight.stand.routes.has(:domestic)
   }
 }
 
@@ -210,4 +214,58 @@ pub proof fn no_lane_is_used_twice(plan: Plan, flight: Flight, other: Flight, la
     is_backing_out(plan.timing, other, lane, at)
 
   claim not find(plan, flight).is_empty()
+}
+
+// ## That nothing is wrongly refused
+// Checks that refused every flight would meet the claims above. These say that each conflict is a
+// real one, in the same terms of stands, lanes and instants, and without the checks' own helpers.
+
+// **Real misfits.** A stand is called too small, or without a route, only if it is.
+pub proof fn misfits_are_real(plan: Plan, flight: Flight) {
+  claim if find(plan, flight).has(:too_large) {
+    flight.size.wingspan > flight.stand.max_size.wingspan
+  }
+
+  claim if find(plan, flight).has(:no_arrival_route) {
+    flight.route != :no_passengers and not flight.stand.routes.has(flight.route)
+  }
+}
+
+spec fn crowds(timing: Timing, wide: Flight, beside: Flight, at: Int) -> Bool {
+  any limit in wide.stand.neighbor_limits {
+    blocks(timing, wide, wide.stand.name, at)
+      and blocks(timing, beside, limit.neighbor, at)
+      and wide.size.wingspan >= limit.from_size.wingspan
+      and beside.size.wingspan > (limit.max_size?.wingspan else 0)
+  }
+}
+
+// Whether the two flights are in each other's way, in this manner, at this instant.
+spec fn meet(timing: Timing, kind: Clash, a: Flight, b: Flight, at: Int) -> Bool {
+  match kind {
+    :same_stand => a.stand.name == b.stand.name
+      and blocks(timing, a, a.stand.name, at)
+      and blocks(timing, b, a.stand.name, at)
+    :overlapping_stand => a.stand.name != b.stand.name and any stand: Name {
+      blocks(timing, a, stand, at) and blocks(timing, b, stand, at)
+    }
+    :neighbor => crowds(timing, a, b, at) or crowds(timing, b, a, at)
+    :pushback_lane => any lane in a.stand.lanes {
+      is_backing_out(timing, a, lane, at) and is_backing_out(timing, b, lane, at)
+    }
+  }
+}
+
+// **Real clashes.** A clash names another flight of the plan, and at some instant the two would
+// need one stand, break a limit between neighbors, or back into one lane, as its kind says.
+pub proof fn clashes_are_real(plan: Plan, flight: Flight, other: Flight, kind: Clash) {
+  require find(plan, flight).has(:clash(kind, other))
+
+  claim plan.flights.has(other) and other.name != flight.name
+  claim any at: Int { meet(plan.timing, kind, flight, other, at) }
+
+  both_parked = max(flight.stay.arrival, other.stay.arrival)
+  both_leaving = max(flight.stay.departure, other.stay.departure)
+  at = if kind is :pushback_lane { both_leaving } else { both_parked }
+  prove meet(plan.timing, kind, flight, other, at) by { cases kind }
 }
