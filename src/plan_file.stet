@@ -64,8 +64,103 @@ pub Invalid is Shown {
   }
 }
 
+// ## What a file means
+
+spec fn is_on(entry: StandEntry, name: Name) -> Bool {
+  name == entry.name or any part in entry.combines { part == name }
+}
+
+// Whether the stand has the lanes of its entry and of the entry's parts, and no others.
+spec fn has_its_lanes(file: PlanFile, entry: StandEntry, stand: Stand) -> Bool {
+  (every lane in file.pushback_lanes {
+    if any name in lane.stands { is_on(entry, name) } { stand.lanes.has(lane.name) }
+  })
+    and every given in stand.lanes {
+      any lane in file.pushback_lanes {
+        lane.name == given and any name in lane.stands { is_on(entry, name) }
+      }
+    }
+}
+
+spec fn is_limit(limit: LimitEntry, given: NeighborLimit) -> Bool {
+  given.from_size == limit.from_size
+    and given.neighbor == limit.neighbor
+    and given.max_size == limit.neighbor_max_size
+}
+
+// Whether the stand has the limits of its entry and of the entry's parts, and no others.
+spec fn has_its_limits(file: PlanFile, entry: StandEntry, stand: Stand) -> Bool {
+  (every limit in file.neighbor_limits {
+    if is_on(entry, limit.stand) {
+      any given in stand.neighbor_limits { is_limit(limit, given) }
+    }
+  })
+    and every given in stand.neighbor_limits {
+      any limit in file.neighbor_limits { is_on(entry, limit.stand) and is_limit(limit, given) }
+    }
+}
+
+spec fn is_stand(file: PlanFile, entry: StandEntry, stand: Stand) -> Bool {
+  stand.name == entry.name
+    and stand.max_size == entry.max_size
+    and stand.routes == entry.arrival_routes
+    and stand.parts == entry.combines
+    and has_its_lanes(file, entry, stand)
+    and has_its_limits(file, entry, stand)
+}
+
+// Whether these are the file's stands, in its order.
+spec fn are_stands(file: PlanFile, stands: Map<Name, Frozen<Stand>>) -> Bool {
+  stands.size == file.stands.size and every at, listed in stands.entry_list() {
+    listed.key == file.stands[at].name and is_stand(file, file.stands[at], listed.value)
+  }
+}
+
+spec fn is_flight(entry: FlightEntry, stands: Map<Name, Frozen<Stand>>, flight: Flight) -> Bool {
+  flight.name == entry.name
+    and flight.size == entry.size
+    and flight.route == entry.arrival_route
+    and stands.get(entry.stand) == flight.stand
+    and flight.stay.arrival == entry.arrival.moment().ms()
+    and flight.stay.departure == entry.departure.moment().ms()
+}
+
+// Whether the plan has all that the file does, in the same order, and nothing more.
+spec fn is_plan(file: PlanFile, plan: Plan) -> Bool {
+  plan.timing.buffer == file.buffer_minutes * 60 * 1000
+    and plan.timing.pushback == file.pushback_minutes * 60 * 1000
+    and are_stands(file, plan.stands)
+    and plan.flights.size == file.flights.size
+    and every at, flight in plan.flights { is_flight(file.flights[at], plan.stands, flight) }
+}
+
+spec fn has_distinct_stands(file: PlanFile) -> Bool {
+  every at, entry in file.stands {
+    every before in 0..at { file.stands[before].name != entry.name }
+  }
+}
+
+// ## Reading it
+
 // A plan may have conflicts, since those are what planners ask about.
 pub fn parse(contents: [u8]) -> Plan fails Invalid {
+  // **The plan.** It's what the file says.
+  claim if succeeds {
+    json.decode_strict<PlanFile>(contents) returns file and is_plan(file, result)
+  }
+
+  // **Combined stands.** Parking on one never escapes a lane or a limit of a stand that it
+  // combines.
+  claim if succeeds {
+    every _, stand in result.stands {
+      every part in stand.parts {
+        result.stands.get(part) is some(small)
+          and (every lane in small.lanes { stand.lanes.has(lane) })
+          and every limit in small.neighbor_limits { stand.neighbor_limits.has(limit) }
+      }
+    }
+  }
+
   file = json.decode_strict<PlanFile>(contents) catch e { fail :bad_json(e) }
   check_stands(file)
   stands = build_stands(file)
@@ -76,13 +171,38 @@ pub fn parse(contents: [u8]) -> Plan fails Invalid {
 
 // A misspelled name would silently turn a check off, so every name has to be a stand's.
 fn check_stands(file: PlanFile) fails Invalid {
+  claim if succeeds { has_distinct_stands(file) }
+  claim if succeeds {
+    every entry in file.stands {
+      every part in entry.combines {
+        any small in file.stands { small.name == part and small.combines.is_empty() }
+      }
+    }
+  }
+
   var is_combined = Map<Name, Bool>()
   for entry in file.stands {
+    invariant every name, combined in is_combined {
+      any listed in file.stands {
+        listed.name == name and combined == not listed.combines.is_empty()
+      }
+    }
+
     if is_combined.has(entry.name) { fail :repeated_stand(entry.name) }
     is_combined[entry.name] = not entry.combines.is_empty()
   }
 
-  for entry in file.stands {
+  prove every name, combined in is_combined {
+    any entry in file.stands {
+      entry.name == name and combined == not entry.combines.is_empty()
+    }
+  }
+
+  for at, entry in file.stands {
+    invariant every done in file.stands[..at] {
+      every part in done.combines { is_combined.get(part) == false }
+    }
+
     for part in entry.combines {
       if not is_combined.has(part) { fail :unknown_stand(part) }
       if is_combined[part] { fail :part_is_combined(entry.name, part) }
@@ -107,30 +227,40 @@ fn check_stands(file: PlanFile) fails Invalid {
 // An aircraft on a combined stand is on each of its parts too, so it takes on their rules.
 fn StandEntry.covers(self, name: Name) -> Bool { @name == name or @combines.has(name) }
 
-fn build_stands(file: PlanFile) -> Map<Name, Frozen<Stand>> {
-  var stands = Map<Name, Frozen<Stand>>()
-  for entry in file.stands {
-    limits = file.neighbor_limits.filter(limit => entry.covers(limit.stand))
-    lanes = file.pushback_lanes.filter(lane => lane.stands.any(name => entry.covers(name)))
-    stands[entry.name] = Frozen.of(Stand {
-      name: entry.name,
-      max_size: entry.max_size,
-      routes: entry.arrival_routes,
-      parts: entry.combines,
-      lanes: lanes.map(lane => lane.name),
-      neighbor_limits: limits.map(limit => NeighborLimit {
-        from_size: limit.from_size,
-        neighbor: limit.neighbor,
-        max_size: limit.neighbor_max_size,
-      }),
-    })
-  }
+fn build_stand(file: PlanFile, entry: StandEntry) -> Stand {
+  claim is_stand(file, entry, result)
 
+  limits = file.neighbor_limits.filter(limit => entry.covers(limit.stand))
+  lanes = file.pushback_lanes.filter(lane => lane.stands.any(name => entry.covers(name)))
+  Stand {
+    name: entry.name,
+    max_size: entry.max_size,
+    routes: entry.arrival_routes,
+    parts: entry.combines,
+    lanes: lanes.map(lane => lane.name),
+    neighbor_limits: limits.map(limit => NeighborLimit {
+      from_size: limit.from_size,
+      neighbor: limit.neighbor,
+      max_size: limit.neighbor_max_size,
+    }),
+  }
+}
+
+fn build_stands(file: PlanFile) -> Map<Name, Frozen<Stand>> {
+  claim if has_distinct_stands(file) { are_stands(file, result) }
+
+  var stands = Map<Name, Frozen<Stand>>()
+  for entry in file.stands { stands[entry.name] = Frozen.of(build_stand(file, entry)) }
   stands
 }
 
 fn build_flights(entries: [FlightEntry], stands: Map<Name, Frozen<Stand>>) -> List<Flight>
     fails Invalid {
+  claim if succeeds {
+    result.size == entries.size
+      and every at, flight in result { is_flight(entries[at], stands, flight) }
+  }
+
   var flights = List<Flight>(), names = Set<Name>()
   for entry in entries {
     if not names.add(entry.name) { fail :repeated_flight(entry.name) }
