@@ -81,6 +81,15 @@ pub data Timing {
 
 pub data Plan { timing: Timing, stands: Map<Name, Frozen<Stand>>, flights: List<Flight> }
 
+// Whether each name means one flight or one stand, and each flight is on one of the plan's stands.
+pub spec fn Plan.is_consistent(self) -> Bool {
+  (every name, stand in @stands { stand.name == name })
+    and (every flight in @flights { @stands.get(flight.stand.name) == flight.stand })
+    and every at, flight in @flights {
+      every before in 0..at { @flights[before].name != flight.name }
+    }
+}
+
 pub fn Plan.flight(self, name: Str) -> read Flight? {
   @flights.first_where(flight => flight.name == name)
 }

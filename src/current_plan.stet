@@ -8,6 +8,7 @@ const check_interval = 1s
 
 // A plan, and what its file looked like just before it was read.
 pub type Loaded { pub readonly plan: Frozen<Plan>, stat: io.Stat? }
+  claim @plan.is_consistent()
 
 pub shared port Current = Loaded { get, set }
 

@@ -149,6 +149,8 @@ pub fn parse(contents: [u8]) -> Plan fails Invalid {
     json.decode_strict<PlanFile>(contents) returns file and is_plan(file, result)
   }
 
+  claim if succeeds { result.is_consistent() }
+
   // **Combined stands.** Parking on one never escapes a lane or a limit of a stand that it
   // combines.
   claim if succeeds {
@@ -259,6 +261,12 @@ fn build_flights(entries: [FlightEntry], stands: Map<Name, Frozen<Stand>>) -> Li
   claim if succeeds {
     result.size == entries.size
       and every at, flight in result { is_flight(entries[at], stands, flight) }
+  }
+
+  claim if succeeds {
+    every at, flight in result {
+      every before in 0..at { result[before].name != flight.name }
+    }
   }
 
   var flights = List<Flight>(), names = Set<Name>()

@@ -13,11 +13,41 @@ spec fn is_outcome(after: Plan, plan: Plan, swap: Swap) -> Bool {
   }
 }
 
+// Whether `after` has both flights of the swap, and has lost none of the plan's others.
+spec fn is_whole(after: Plan, plan: Plan, swap: Swap) -> Bool {
+  after.flights.has(swap.flight)
+    and after.flights.has(swap.other)
+    and every flight in plan.flights {
+      flight.name == swap.flight.name or flight.name == swap.other.name or after.flights.has(flight)
+    }
+}
+
 // Whether `swap` has these two flights, and changes nothing but their stands.
 spec fn moves_only_stands(swap: Swap, flight: Flight, other: Flight) -> Bool {
   other.name != flight.name
     and swap.flight == Flight { ..flight, stand: swap.flight.stand }
     and swap.other == Flight { ..other, stand: swap.other.stand }
+}
+
+// The flight gets the other's stand, and the other gets the proposed one.
+spec fn gives_up_proposed(swap: Swap, flight: Flight, other: Flight) -> Bool {
+  swap.flight.stand == other.stand and swap.other.stand == flight.stand
+}
+
+// The flight gets the proposed stand, and the other gets the one that it had in the plan.
+spec fn gives_up_planned(swap: Swap, plan: Plan, flight: Flight) -> Bool {
+  plan.flight(flight.name) is some(planned)
+    and planned.stand.name != flight.stand.name
+    and swap.flight.stand == flight.stand
+    and swap.other.stand == planned.stand
+}
+
+// Whether `swap` trades stands with `other`, which is in the way on the stand that the flight would
+// get.
+spec fn is_trade(swap: Swap, plan: Plan, flight: Flight, other: Flight) -> Bool {
+  moves_only_stands(swap, flight, other)
+    and (gives_up_proposed(swap, flight, other) or gives_up_planned(swap, plan, flight))
+    and conflicts.clash_at_all(plan.timing, swap.flight, other)
 }
 
 // A swap that gives the flight its proposed stand comes first.
@@ -35,8 +65,37 @@ pub fn find(plan: Plan, flight: Flight) -> List<Swap> {
     any other in plan.flights { moves_only_stands(swap, flight, other) }
   }
 
+  // A suggested swap is a trade with a flight that's in the way.
+  claim if plan.is_consistent() {
+    every swap in result {
+      any other in plan.flights { is_trade(swap, plan, flight, other) }
+    }
+  }
+
+  // **No swap is missed.** Each trade after which both flights would pass is suggested.
+  claim every other in plan.flights {
+    every swap: Swap {
+      every after: Plan {
+        if plan.is_consistent()
+            and is_trade(swap, plan, flight, other)
+            and is_outcome(after, plan, swap)
+            and is_whole(after, plan, swap)
+            and conflicts.passes(after, swap.flight)
+            and conflicts.passes(after, swap.other) {
+          result.has(swap)
+        }
+      }
+    }
+  }
+
   candidates(plan, flight)
     .filter(swap => { conflicts.pass_together(plan, swap.flight, swap.other) })
+}
+
+spec fn is_only_obstacle(plan: Plan, flight: Flight, obstacle: Flight) -> Bool {
+  every other in plan.flights {
+    conflicts.clash_at_all(plan.timing, flight, other) == (other.name == obstacle.name)
+  }
 }
 
 // A swap moves just one other flight, so it only helps on a stand where just one is in the way.
@@ -44,6 +103,22 @@ pub fn find(plan: Plan, flight: Flight) -> List<Swap> {
 fn candidates(plan: Plan, flight: Flight) -> List<Swap> {
   claim every swap in result {
     any other in plan.flights { moves_only_stands(swap, flight, other) }
+  }
+
+  claim if plan.is_consistent() {
+    every swap in result {
+      any other in plan.flights { is_trade(swap, plan, flight, other) }
+    }
+  }
+
+  claim every other in plan.flights {
+    every swap: Swap {
+      if plan.is_consistent()
+          and is_trade(swap, plan, flight, other)
+          and is_only_obstacle(plan, swap.flight, other) {
+        result.has(swap)
+      }
+    }
   }
 
   var found = List<Swap>()
@@ -57,6 +132,17 @@ fn candidates(plan: Plan, flight: Flight) -> List<Swap> {
 
   // The flight gets the other's stand, and the other gets the proposed one.
   for name, stand in plan.stands {
+    invariant every other in plan.flights {
+      every swap: Swap {
+        if plan.is_consistent()
+            and is_trade(swap, plan, flight, other)
+            and is_only_obstacle(plan, swap.flight, other) {
+          found.has(swap)
+            or (gives_up_proposed(swap, flight, other) and _rest.has(other.stand.name))
+        }
+      }
+    }
+
     moved = flight.on(stand)
     if only_obstacle(plan, moved) is some(other) and other.stand.name == name {
       found.push(Swap { flight: moved, other: other.on(flight.stand) })
@@ -69,6 +155,10 @@ fn candidates(plan: Plan, flight: Flight) -> List<Swap> {
 // The one flight that's in this one's way, or none if there are none or several.
 fn only_obstacle(plan: Plan, flight: Flight) -> Flight? {
   claim if result is some(other) { plan.flights.has(other) and other.name != flight.name }
+  claim if result is some(other) { conflicts.clash_at_all(plan.timing, flight, other) }
+  claim every other in plan.flights {
+    if plan.is_consistent() and is_only_obstacle(plan, flight, other) { result == other }
+  }
 
   at = try plan.flights.find_where(other => conflicts.clash_at_all(plan.timing, flight, other))
   has_second =
