@@ -31,7 +31,9 @@ spec fn moves_only_stands(swap: Swap, flight: Flight, other: Flight) -> Bool {
 
 // The flight gets the other's stand, and the other gets the proposed one.
 spec fn gives_up_proposed(swap: Swap, flight: Flight, other: Flight) -> Bool {
-  swap.flight.stand == other.stand and swap.other.stand == flight.stand
+  other.stand.name != flight.stand.name
+    and swap.flight.stand == other.stand
+    and swap.other.stand == flight.stand
 }
 
 // The flight gets the proposed stand, and the other gets the one that it had in the plan.
@@ -50,7 +52,19 @@ spec fn is_trade(swap: Swap, plan: Plan, flight: Flight, other: Flight) -> Bool 
     and conflicts.clash_at_all(plan.timing, swap.flight, other)
 }
 
-// A swap that gives the flight its proposed stand comes first.
+// A swap that gives the flight its proposed stand comes first, and the rest follow the plan's order
+// of stands.
+spec fn rank(swap: Swap, plan: Plan, flight: Flight) -> Int {
+  if swap.flight.stand.name == flight.stand.name { return -1 }
+  plan.stands.keys().find(swap.flight.stand.name) else -1
+}
+
+spec fn is_in_order(swaps: [Swap], plan: Plan, flight: Flight) -> Bool {
+  every at, swap in swaps {
+    every before in 0..at { rank(swaps[before], plan, flight) < rank(swap, plan, flight) }
+  }
+}
+
 pub fn find(plan: Plan, flight: Flight) -> List<Swap> {
   // **Swaps.** Once a suggested swap is made, both flights pass every check.
   claim every swap in result {
@@ -88,6 +102,9 @@ pub fn find(plan: Plan, flight: Flight) -> List<Swap> {
     }
   }
 
+  // They're in order, and no stand is offered twice.
+  claim if plan.is_consistent() { is_in_order(result, plan, flight) }
+
   candidates(plan, flight)
     .filter(swap => { conflicts.pass_together(plan, swap.flight, swap.other) })
 }
@@ -121,6 +138,8 @@ fn candidates(plan: Plan, flight: Flight) -> List<Swap> {
     }
   }
 
+  claim if plan.is_consistent() { is_in_order(result, plan, flight) }
+
   var found = List<Swap>()
 
   // The flight gets the proposed stand, and the other gets the one that it had in the plan.
@@ -143,6 +162,12 @@ fn candidates(plan: Plan, flight: Flight) -> List<Swap> {
       }
     }
 
+    invariant if plan.is_consistent() {
+      is_in_order(found, plan, flight)
+        and every swap in found { rank(swap, plan, flight) < plan.stands.size - _rest.size() }
+    }
+
+    if name == flight.stand.name { continue }  // Trading a stand for itself would move nobody.
     moved = flight.on(stand)
     if only_obstacle(plan, moved) is some(other) and other.stand.name == name {
       found.push(Swap { flight: moved, other: other.on(flight.stand) })
