@@ -78,9 +78,82 @@ pub fn respond(plan: Plan, stale_plan: Bool, header: Header, datagram: [u8]) -> 
   json.encode(answer(plan, stale_plan, header.id, flight))
 }
 
+spec fn shows_time(shown: time.Timestamp?, at: Instant) -> Bool {
+  shown is some(written) and written.moment().ms() == at
+}
+
+spec fn rule_of(conflict: Conflict) -> Str {
+  match conflict {
+    :too_large => "too_large"
+    :no_arrival_route => "no_arrival_route"
+    :clash(:same_stand, _) => "same_stand"
+    :clash(:overlapping_stand, _) => "overlapping_stand"
+    :clash(:neighbor, _) => "neighbor"
+    :clash(:pushback_lane, _) => "pushback_lane"
+  }
+}
+
+spec fn shows_conflict(entry: ConflictEntry, conflict: Conflict) -> Bool {
+  entry.rule == rule_of(conflict)
+    and if conflict is :clash(_, other) {
+      entry.flight == other.name
+        and entry.stand == other.stand.name
+        and shows_time(entry.arrival, other.stay.arrival)
+        and shows_time(entry.departure, other.stay.departure)
+    } else {
+      entry == ConflictEntry { rule: entry.rule }
+    }
+}
+
+spec fn shows_stay(entry: StayEntry?, stay: Stay?) -> Bool {
+  found = stay else return entry is none
+  shows_time(entry?.arrival, found.arrival) and shows_time(entry?.departure, found.departure)
+}
+
+spec fn shows_swap(entry: SwapEntry, swap: Swap) -> Bool {
+  entry.stand == swap.flight.stand.name
+    and entry.other_flight == swap.other.name
+    and entry.other_stand == swap.other.stand.name
+}
+
+// Whether `listed` is as many of the `total` as the limit allows, and `left_out` counts any others.
+spec fn accounts_for(total: Int, limit: Int, listed: Int, left_out: Size?) -> Bool {
+  if total <= limit {
+    listed == total and left_out is none
+  } else {
+    listed == limit and left_out is some(count) and listed + count == total
+  }
+}
+
+spec fn shows_conflicts(reply: Answer, found: [Conflict]) -> Bool {
+  accounts_for(found.size, 200, reply.conflicts.size, reply.conflicts_left_out)
+    and every at, entry in reply.conflicts { shows_conflict(entry, found[at]) }
+}
+
+spec fn shows_swaps(reply: Answer, found: [Swap]) -> Bool {
+  accounts_for(found.size, 100, reply.swaps.size, reply.swaps_left_out)
+    and every at, entry in reply.swaps { shows_swap(entry, found[at]) }
+}
+
 fn answer(plan: Plan, stale_plan: Bool, reply_to: Int, flight: Flight) -> Answer {
   claim result.reply_to == reply_to and result.stale_plan == stale_plan
   claim result.fits == conflicts.passes(plan, flight)
+
+  // **Answers.** The conflicts, times and swaps are the very ones that their searches are proved to
+  // find, in the same order.
+  claim shows_conflicts(result, conflicts.find(plan, flight))
+  claim if not result.fits {
+    shows_stay(result.earlier, times.nearest(plan, flight, :earlier))
+      and shows_stay(result.later, times.nearest(plan, flight, :later))
+      and shows_swaps(result, swaps.find(plan, flight))
+  }
+
+  claim if result.fits {
+    result.earlier is none
+      and result.later is none
+      and result.swaps.is_empty()
+      and result.swaps_left_out is none
+  }
 
   found = conflicts.find(plan, flight)
   if found.is_empty() {
