@@ -65,6 +65,17 @@ const max_detail_size = 200
 pub fn read_header(datagram: [u8]) -> Header? { json.try_decode<Header>(try datagram.utf8()) }
 
 pub fn respond(plan: Plan, stale_plan: Bool, header: Header, datagram: [u8]) -> Text {
+  // **Replies.** The text is the answer about the proposed flight, or else says why there's none.
+  claim if proposed_flight(plan, datagram) returns flight {
+    json.spells(result, answer(plan, stale_plan, header.id, flight))
+  } else {
+    any refusal: ErrorReply {
+      json.spells(result, refusal)
+        and refusal.reply_to == header.id
+        and refusal.stale_plan == stale_plan
+    }
+  }
+
   flight = proposed_flight(plan, datagram) catch refusal {
     detail = refusal.detail.first_bytes(max_detail_size)
     return json.encode(ErrorReply {
@@ -178,7 +189,38 @@ fn excess(count: Size, limit: Size) -> Size? {
   if count > limit { count - limit } else { none }
 }
 
+spec fn can_be_checked(request: Request, plan: Plan) -> Bool {
+  is_described = request.size is not none and request.arrival_route is not none
+  request.arrival.moment().ms() < request.departure.moment().ms()
+    and plan.stands.has(request.stand)
+    and (is_described or any planned in plan.flights { planned.name == request.flight })
+}
+
+// Whether the flight is as the request says, and otherwise as it's planned.
+spec fn is_proposed(flight: Flight, request: Request, plan: Plan) -> Bool {
+  flight.name == request.flight
+    and plan.stands.get(request.stand) == flight.stand
+    and shows_time(request.arrival, flight.stay.arrival)
+    and shows_time(request.departure, flight.stay.departure)
+    and (request.size == flight.size
+      or (request.size is none and any planned in plan.flights {
+        planned.name == flight.name and planned.size == flight.size
+      }))
+    and (request.arrival_route == flight.route
+      or (request.arrival_route is none and any planned in plan.flights {
+        planned.name == flight.name and planned.route == flight.route
+      }))
+}
+
 fn proposed_flight(plan: Plan, datagram: [u8]) -> Flight fails Refusal {
+  // **Requests.** Each that can be checked is, and the flight that's checked is the one asked
+  // about.
+  claim if json.decode_strict<Request>(datagram) returns request {
+    succeeds == can_be_checked(request, plan) and if succeeds { is_proposed(result, request, plan) }
+  } else {
+    fails
+  }
+
   request = json.decode_strict<Request>(datagram) catch e {
     fail Refusal { problem: :bad_request, detail: e.public_message() }
   }
