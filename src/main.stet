@@ -7,7 +7,7 @@ import io
 import net
 import serving
 import tasks
-import ./current_plan { Current }
+import ./current_plan { Current, Loaded }
 import ./protocol
 import ./tokens
 
@@ -15,6 +15,9 @@ data Options is cli.Cli {
   listen: net.Address,  // where planners' screens send their requests
   plan: cli.File,       // the JSON file with the stands and the current plan
 }
+
+// The claims on handle_datagram cover all that the server sends.
+claim never uses Udp except [net.listen_udp, next_datagram, handle_datagram]
 
 // Further requests wait in the system's buffer, which drops them once it's full.
 const max_requests_at_once = 64
@@ -31,6 +34,33 @@ fn next_datagram(socket: net.Socket) -> tasks.Next<Datagram> {
 }
 
 fn handle_datagram(socket: net.Socket, issuer: tokens.Issuer, plan_path: Path, datagram: Datagram) {
+  // **Stale plans.** A reply is worked out from the plan that was compared with the file for this
+  // request, and is given the outcome.
+  claim before protocol.respond(plan, stale_plan, header, bytes) {
+    bytes == datagram.bytes
+      and protocol.read_header(bytes) == header
+      and plan.is_consistent()
+      and any Loaded.is_stale(loaded, path) returned is_stale {
+        identical(loaded.plan, plan) and path == plan_path and is_stale == stale_plan
+      }
+  }
+
+  // **Forged senders.** One datagram at most goes back to the sender. It's the reply if the
+  // sender's token was accepted, and otherwise a challenge that's no larger than the request.
+  claim never uses Udp except [Udp.reply]
+  claim Udp.reply.calls.size <= 1
+  claim before Udp.reply(_, to, bytes) {
+    to == datagram.sender and any tokens.Issuer.judge(_, address, header, _) returned verdict {
+      address == to.endpoint()?.address
+        and protocol.read_header(datagram.bytes) == header
+        and match verdict {
+          :answer => any protocol.respond(_, _, _, _) returned text { bytes == text.bytes }
+          :challenge(text) => bytes == text.bytes and bytes.size <= datagram.bytes.size
+          :ignore => false
+        }
+    }
+  }
+
   header = protocol.read_header(datagram.bytes) else return
   sender = datagram.sender.endpoint() else return  // Only a Unix socket's sender has no address.
   reply = match issuer.judge(sender.address, header, datagram.bytes.size) {

@@ -19,6 +19,21 @@ data Challenge is Json { reply_to: Int, error: Text, token: Text }
 pub fn Issuer.judge(self, sender: Addr, header: Header, request_size: Size) -> Verdict {
   claim if result is :challenge(reply) { reply.size <= request_size }
 
+  // **Tokens.** A request is answered exactly when it brings its own address's token.
+  claim (result is :answer)
+    == (header.token is some(token)
+      and codec.from_base64(token) is some(given)
+      and given == sha256.sign(@key, sender.bytes()).to_send())
+
+  // A challenge has the sender's token, and nothing else that depends on the key.
+  claim if result is :challenge(reply) {
+    json.spells(reply, Challenge {
+      reply_to: header.id,
+      error: "token_needed",
+      token: codec.base64(sha256.sign(@key, sender.bytes()).to_send()),
+    })
+  }
+
   mac = sha256.sign(@key, sender.bytes())
   if header.token is some(token)
       and codec.from_base64(token) is some(given)
