@@ -1,4 +1,5 @@
 // The checks that decide whether a flight can use a stand.
+import time
 import ./airport { Flight, Name, NeighborLimit, Plan, Stand, Stay, Timing }
 
 // The ways in which two flights can be in each other's way.
@@ -114,8 +115,13 @@ pub fn pass_together(plan: Plan, a: Flight, b: Flight) -> Bool {
     })
 }
 
-// A range of shifts to a flight's times, in milliseconds, without its ends. A delay is positive.
-pub data Blocked { above: Int, below: Int }
+const max_shift = time.max_millis - time.min_millis + airport.max_gap_minutes * 60_000
+
+// A change to a flight's times, in milliseconds. A delay is positive.
+pub type Shift = Int where -max_shift <= it <= max_shift
+
+// A range of shifts, without its ends.
+pub data Blocked { above: Shift, below: Shift }
 
 pub fn Blocked.has(self, shift: Int) -> Bool { @above < shift < @below }
 

@@ -2,6 +2,10 @@
 //
 // A UDP server that says whether a flight can use a parking stand. A request changes nothing, so
 // it doesn't matter if one is lost, repeated or overtaken.
+
+// A request that panicked would get no reply, however often it was sent.
+must only panic explicitly
+
 import cli
 import io
 import net

@@ -1,7 +1,7 @@
 // Finds the nearest times at which a flight could use its proposed stand, for a stay of the same
 // length.
 import ./airport { Flight, Instant, Plan, Stay }
-import ./conflicts { Blocked }
+import ./conflicts { Blocked, Shift }
 
 pub type Direction = earlier | later
 
@@ -48,14 +48,14 @@ fn facing(direction: Direction, range: Blocked) -> Blocked {
 }
 
 // Returns the smallest shift, from 0 up, that none of the ranges has.
-fn first_free(blocked: [Blocked]) -> Int {
+fn first_free(blocked: [Blocked]) -> Shift {
   claim result >= 0 and every range in blocked { not range.has(result) }
   claim every shift in 0..result {
     any range in blocked { range.has(shift) }
   }
 
   ranges = blocked.sorted_by(range => range.above)
-  var free = 0
+  var free: Shift = 0
   for range in ranges {
     if range.above >= free { break }
     free = max(free, range.below)
