@@ -127,6 +127,26 @@ test "the server doesn't start with a plan that it can't read" {
   })
 }
 
+test "the server exits with 2 for a bad option, and with 1 if its port is taken" {
+  with_server(() => {
+    (options, code) = each(
+      ("--listen 127.0.0.1:8091", 2),
+      ("--listen 127.0.0.1:8091 --plan plan.json --fast", 2),
+      ("--listen 127.0.0.1:8090 --plan plan.json", 1),
+    )
+    expect scenarios.start_command(options).wait_for_exit(5s) == code
+  })
+}
+
+test "a new plan that makes no sense isn't taken up, and the log says why" {
+  with_server(() => {
+    since = checkpoint()
+    write_file("plan.json", delayed_plan().replace(`"stand": "10L"`, `"stand": "13"`))
+    wait(3s)
+    expect ask_for_14("screen") == "stale fits" and since.was_logged("there's no stand 13")
+  })
+}
+
 test "the server stops promptly when it's told to" {
   with_server(() => {
     since = checkpoint()

@@ -22,6 +22,7 @@ test "a plan that doesn't make sense is refused" {
 
 test "a misspelled or missing field is refused, and not given a default" {
   expect parse_changed(`"max_size"`, `"maxsize"`) fails :bad_json(_)
+  expect parse_changed(`"combines"`, `"combine"`) fails :bad_json(_)
   expect parse_changed(`"arrival_route": "domestic",`, "") fails :bad_json(_)
   expect parse_changed(`"size": "F"`, `"size": "G"`) fails :bad_json(_)
   expect parse_changed(`"buffer_minutes": 15`, `"buffer_minutes": -1`) fails :bad_json(_)
@@ -33,4 +34,25 @@ test "a combined stand takes on its parts' neighbor limits, and they don't take 
   expect plan.stands["10"].neighbor_limits.map(limit => limit.neighbor) == ["11", "14"]
   expect plan.stands["10R"].neighbor_limits.map(limit => limit.neighbor) == ["14"]
   expect plan.stands["10L"].neighbor_limits.is_empty()
+}
+
+test "the buffer and the pushback may each be from 0 to 1,440 minutes" {
+  (field, usual) = each((`"buffer_minutes": `, 15), (`"pushback_minutes": `, 5))
+  for minutes in [0, 1440] {
+    expect parse_changed("{field}{usual}", "{field}{minutes}") succeeds
+  }
+
+  for minutes in [-1, 1441] {
+    expect parse_changed("{field}{usual}", "{field}{minutes}") fails :bad_json(_)
+  }
+}
+
+test "a name is 1 to 32 letters, digits or any of - _ . / :" {
+  for name in ["x", "azAZ09-_./:", "x".repeat(32)] {
+    expect parse_changed("EK29", name).flights[0].name == name
+  }
+
+  for name in ["", "x".repeat(33), "EK 29", "É29", `EK\"29`, `EK\\29`] {
+    expect parse_changed("EK29", name) fails :bad_json(_)
+  }
 }

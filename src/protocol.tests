@@ -104,6 +104,13 @@ test "times in different zones are compared as instants" {
   )
 }
 
+test "times count to the millisecond, and anything finer is dropped" {
+  until_buffer = request("AF12", "10L", "07:00", "07:45")
+  expect reply_to(until_buffer.replace("45:00Z", "45:00.0009Z")).contains(`"fits":true`)
+  expect reply_to(until_buffer.replace("45:00Z", "45:00.001Z"))
+    .contains(`"earlier":{"arrival":"2027-01-07T06:59:59.999Z","departure":"2027-01-07T07:45:00Z"}`)
+}
+
 test "the nearest times keep the stay's length, and clear every flight in the way" {
   expect ask("AF12", "10L", "07:30", "08:30").times() == "06:45-07:45 or 10:15-11:15"
   expect ask("LM44", "12", "07:00", "07:41").times() == "06:54-07:35 or 07:04-07:45"
@@ -181,6 +188,17 @@ test "every kind of reply has its request's id, and says whether the plan is sta
     .starts_with("\{\"reply_to\":-7,\"stale_plan\":{stale_plan},{outcome}")
 }
 
+test "a refusal quotes no more than 200 bytes of the request" {
+  datagram = request("AF12", "14", "20:00", "21:00", ",\"{"é".repeat(30_000)}\":1")
+  refusal = json.decode_strict<ErrorReply>(reply_to(datagram))
+  expect refusal.error == :bad_request and refusal.detail.size <= 200
+}
+
+test "a datagram isn't a request unless it has one integer id, and any token is text" {
+  datagram = each(`{"id":"1"}`, `{"id":1.5}`, `{"id":1,"id":2}`, `{"id":1,"token":5}`)
+  expect read_header(datagram) is none
+}
+
 test "a reply isn't taken for a request" {
   expect read_header(reply_to(request("AF12", "14", "20:00", "21:00"))) is none
   expect read_header(reply_to(`{"id":1}`)) is none
@@ -214,7 +232,8 @@ test "the largest answer fits in a datagram, and says how much it left out" {
   expect reply.swaps.size == 100 and reply.swaps_left_out == 200
   expect reply.conflicts.filter_map(it => it.flight) == parts[..200].map(it => it.name)
   expect reply.swaps.map(it => it.stand) == small[..100].map(it => it.name)
-  expect json.encode(reply).size <= max_datagram_size
+  expect json.encode(reply).ends_with(`"conflicts_left_out":100,"swaps_left_out":200}`)
+  expect json.encode(reply).size <= min(max_datagram_size, 65_507)
 }
 
 test "a request with any bytes spliced in gets JSON or nothing" (
