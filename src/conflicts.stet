@@ -270,8 +270,9 @@ pub proof fn clashes_are_real(plan: Plan, flight: Flight, other: Flight, kind: C
   claim plan.flights.has(other) and other.name != flight.name
   claim any at: Int { meet(plan.timing, kind, flight, other, at) }
 
+  // They meet as soon as the later of them has arrived, or has begun to back out.
   both_parked = max(flight.stay.arrival, other.stay.arrival)
   both_leaving = max(flight.stay.departure, other.stay.departure)
   at = if kind is :pushback_lane { both_leaving } else { both_parked }
-  prove meet(plan.timing, kind, flight, other, at) by { cases kind }
+  prove meet(plan.timing, kind, flight, other, at)
 }

@@ -194,12 +194,6 @@ fn check_stands(file: PlanFile) fails Invalid {
     is_combined[entry.name] = not entry.combines.is_empty()
   }
 
-  prove every name, combined in is_combined {
-    any entry in file.stands {
-      entry.name == name and combined == not entry.combines.is_empty()
-    }
-  }
-
   for at, entry in file.stands {
     invariant every done in file.stands[..at] {
       every part in done.combines { is_combined.get(part) == false }
