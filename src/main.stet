@@ -65,6 +65,12 @@ fn handle_datagram(socket: net.Socket, issuer: tokens.Issuer, plan_path: Path, d
     }
   }
 
+  // Every request gets something back, unless it's too short for a challenge.
+  claim if protocol.read_header(datagram.bytes) is not none
+      and datagram.sender.endpoint() is not none {
+    Udp.reply called or tokens.Issuer.judge returned :ignore
+  }
+
   header = protocol.read_header(datagram.bytes) else return
   sender = datagram.sender.endpoint() else return  // Only a Unix socket's sender has no address.
   reply = match issuer.judge(sender.address, header, datagram.bytes.size) {
