@@ -11,6 +11,9 @@
 4. **Does a pushback block arrivals?** The spec speaks of lanes for backing out, so only two
    pushbacks conflict. An aircraft that taxis in along the lane doesn't.
 5. **Who may ask?** The spec has no sign-in. Anyone who can reach the port can learn the plan.
+6. **Does the airport's system rename each new plan into place?** A change is noticed by the file's
+   identity, size and modification time. One that's written in place and keeps all three would go
+   unnoticed, and break rule 6 below.
 
 ## Rules that must always hold
 1. An aircraft on a combined stand blocks both of its smaller stands for its whole stay and the
@@ -37,8 +40,10 @@
   order of stands. Conflicts follow its order of flights.
 - The server doesn't look at the clock, so an earlier time may be in the past, and a swap may move
   an aircraft that has already parked.
-- Times count to the millisecond. The buffer and the pushback may each be from 0 to 1,440 minutes.
+- Times count to the millisecond, and anything finer is dropped. The buffer and the pushback may
+  each be from 0 to 1,440 minutes.
 - An unknown field in a request or the plan is refused, as is a name that isn't a stand's.
+- A datagram is ignored if it has two `id`s, or a `token` that's neither text nor null.
 - A request without a valid token is ignored if it's shorter than the `token_needed` reply would be.
   A whole request never is.
 - The server exits with 2 for a bad option or a plan that it can't read at the start, with 1 if it

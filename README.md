@@ -72,24 +72,57 @@ why and answers from the last good one, with `stale_plan` set.
 A name is 1 to 32 letters, digits or any of `- _ . / :`, and case matters.
 
 ## What's proved
-These hold for every plan and proposal, once they've been read.
+These hold for every plan and request.
+
+**The checks**
 - A flight that fits never needs a stand that another is blocking. An aircraft on a combined stand
   blocks each of its smaller stands for the whole stay and the buffer.
-- A flight that fits isn't too large, can reach passport control if it has to, breaks no limit
-  between neighbors, and never backs into a lane while another flight does.
+- A flight that fits isn't too large, has its passengers' route, breaks no limit between neighbors,
+  and never backs into a lane while another flight does.
+- Nothing is wrongly refused. Each conflict is a stand that really is too small or lacks the route,
+  or a flight that at some instant would need the same ground or lane, or break a limit.
 - If one planned flight has a conflict with another, the other has the same conflict with it. (A
   reply lists only the first 200.)
+
+**The suggestions**
 - Once a suggested swap is made, both flights pass every check. A swap changes only their stands.
+- For a flight that doesn't fit, every trade of stands with a flight that's in its way is found, if
+  both flights would then pass. The one for the proposed stand is first, and the rest follow the
+  plan's order of stands. (A reply lists only the first 100.)
 - A suggested time passes every check, and no nearer one in that direction does. For a flight that
   doesn't fit, a time is found whenever there is one.
-- A `token_needed` reply is never larger than its request.
+
+**From the file and the request to the reply**
+- A plan that's accepted has just the stands, flights, lanes, limits and minutes that its file does.
+  A combined stand also has the lanes and limits of its parts.
+- The flight that's checked is the one that the request describes. A well-formed request is refused
+  only for times that are out of order, an unknown stand, or a new flight without its size and
+  route.
+- A reply's JSON has the request's `id`, and the very conflicts, times and swaps that were found,
+  with a count of any that it leaves out.
+- In an answer or a refusal, `stale_plan` is false exactly when the file, looked at for that
+  request, has the identity, size and modification time that it had just before that plan was read.
+- A request gets at most one datagram back, and only its sender does. It's a `token_needed` reply,
+  or nothing, unless the request has the token for that address.
+- A `token_needed` reply is never larger than its request. It holds the request's `id` and the
+  sender's token, and nothing else of the server's key or the plan.
+- The server's own code never overflows or reads out of range.
+
+**Where the proofs stop.** They begin with what the JSON library decodes, and end with the bytes
+that are handed to the socket. They rely on Stet's libraries and on the operating system, and they
+take the table of wingspans as given. A file that changes but keeps its identity, size and
+modification time isn't noticed, so always rename a new file over the old one. Nothing proves that a
+token is hard to guess, or limits the time or memory that a request takes.
 
 ## What's only tested
-- That the checks refuse nothing that they should allow, that domestic passengers get their route,
-  and that no helpful swap is missed. Whole replies are compared with a minute-by-minute model on
-  2,000 random airports.
-- Reading the plan, which includes giving each stand its lanes and limits, and reading requests and
-  writing replies.
-- Reloading, `stale_plan`, and which tokens are accepted.
+- That a valid plan is accepted and one that makes no sense is refused, the names of the JSON's
+  fields, and which error a refused request gets.
+- The order of a reply's conflicts, and that none is listed twice. Replies are compared with a
+  minute-by-minute model on 3,000 random airports.
+- That the largest reply fits in a datagram, and that a whole request is long enough to get a token.
+- That a new plan is taken up within a few seconds, that a restart ends the old tokens, and the exit
+  codes.
 - Speed. With 300 stands and 36,000 flights, an answer with suggestions takes about 30 ms. Requests
-  are worked out one at a time.
+  are worked out one at a time. test/run.stet prints these times, but sets no close limit on them.
+
+The limits on names, times and minutes are checked at run time, as a plan or a request is read.
