@@ -143,6 +143,16 @@ test "a flight gets the proposed stand if the one in its way can have its old st
   expect ask("AF12", "14", "06:30", "07:30").trades() == ["14, and KL07 to 10L"]
 }
 
+test "two flights trade their planned stands, even if the proposed stand suits neither" {
+  // Both flights' passengers need passport control, which stand 12 doesn't lead to.
+  expect ask("AF12", "12", "07:00", "08:30").trades() == ["14, and KL07 to 10L"]
+}
+
+test "the other flight is offered the proposed stand, and then the planned one" {
+  expect ask("AF12", "10R", "07:00", "08:30").trades()
+    == ["14, and KL07 to 10R", "14, and KL07 to 10L"]
+}
+
 test "a flight that's too large trades with one that has a stand to spare" {
   expect ask("ZZ1", "10L", "15:00", "17:00", `,"size":"D","arrival_route":"domestic"`).trades()
     == ["12, and LM44 to 10L"]
