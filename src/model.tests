@@ -110,8 +110,11 @@ fn Airport.swaps(self, visit: Visit) -> List<Swap> {
   old_stand = @flights.first_where(flight => flight.name == visit.name)?.stand else visit.stand
   var found = List<Swap>()
   for other in @flights {
-    var trades: List<(Text, Text)> = [(other.stand, visit.stand)]
-    if old_stand != visit.stand { trades.push((visit.stand, old_stand)) }
+    // The flight takes either stand that it could want, and hands over either that it could hold.
+    var trades = List<(Text, Text)>()
+    for taken in [visit.stand, other.stand] {
+      for given in [visit.stand, old_stand] { trades.push_unique((taken, given)) }
+    }
 
     for (ours, theirs) in trades {
       moved: List<Visit> = [Visit { ..visit, stand: ours }, Visit { ..other, stand: theirs }]

@@ -102,6 +102,17 @@ pub fn find(plan: Plan, flight: Flight) -> List<Swap> {
     }
   }
 
+  // Whichever stand was proposed, that includes simply trading the two flights' planned stands.
+  claim every other in plan.flights {
+    if plan.is_consistent() and plan.flight(flight.name) is some(planned) {
+      swap = Swap { flight: flight.on(other.stand), other: other.on(planned.stand) }
+      if conflicts.clash_at_all(plan.timing, swap.flight, other)
+          and conflicts.pass_together(plan, swap.flight, swap.other) {
+        result.has(swap)
+      }
+    }
+  }
+
   // They're in order, and no stand is offered twice.
   claim if plan.is_consistent() { is_in_order(result, plan, flight) }
 
