@@ -37,7 +37,8 @@
 - A plan may already have conflicts. Only those of the proposed flight are reported.
 - A swap is suggested only if the other flight is in the way on the stand that the proposed flight
   would get. One that gives the flight its proposed stand is first, and the rest follow the plan's
-  order of stands. Conflicts follow its order of flights.
+  order of stands. Of two for one stand, the one that hands over the proposed stand is first.
+  Conflicts follow the plan's order of flights.
 - The server doesn't look at the clock, so an earlier time may be in the past, and a swap may move
   an aircraft that has already parked.
 - Times count to the millisecond, and anything finer is dropped. The buffer and the pushback may

@@ -50,7 +50,7 @@ print(json.dumps(send(request)))
 |-|-|
 | `conflicts` | Each `rule` is `too_large`, `no_arrival_route`, `same_stand`, `overlapping_stand`, `neighbor` or `pushback_lane`. The last four name the other flight. |
 | `earlier`, `later` | The nearest workable stays of the same length on the proposed stand. They're left out if the flight fits, or if no time would do. |
-| `swaps` | The flight goes to `stand`, and `other_flight` goes to `other_stand`, which is either the proposed stand or the one that the flight had in the plan. |
+| `swaps` | The flight goes to `stand`, and `other_flight` goes to `other_stand`, which is either the proposed stand or the one that the flight had in the plan. If either would do, both are listed. |
 | `conflicts_left_out`, `swaps_left_out` | Counts, given only if there were over 200 conflicts or 100 swaps. |
 | `stale_plan` | True if the plan's file has changed, and this reply is still from the old plan. **Show it to the planner.** |
 | `error` | In place of an answer: `token_needed` with a `token`, or `bad_request`, `unknown_flight` or `unknown_stand` with a `detail`. |
@@ -86,9 +86,10 @@ These hold for every plan and request.
 
 **The suggestions**
 - Once a suggested swap is made, both flights pass every check. A swap changes only their stands.
-- For a flight that doesn't fit, every trade of stands with a flight that's in its way is found, if
-  both flights would then pass. The one for the proposed stand is first, and the rest follow the
-  plan's order of stands. (A reply lists only the first 100.)
+- For a flight that doesn't fit, every trade of stands with a flight that would be in its way is
+  found, if both would then pass. In a trade it gets the proposed stand or the other's, and the
+  other gets its proposed or its planned one. The one for the proposed stand is first, and the rest
+  follow the plan's order of stands. (A reply lists only the first 100.)
 - A suggested time passes every check, and no nearer one in that direction does. For a flight that
   doesn't fit, a time is found whenever there is one.
 

@@ -29,18 +29,23 @@ spec fn moves_only_stands(swap: Swap, flight: Flight, other: Flight) -> Bool {
     and swap.other == Flight { ..other, stand: swap.other.stand }
 }
 
-// The flight gets the other's stand, and the other gets the proposed one.
-spec fn gives_up_proposed(swap: Swap, flight: Flight, other: Flight) -> Bool {
-  other.stand.name != flight.stand.name
-    and swap.flight.stand == other.stand
-    and swap.other.stand == flight.stand
+// The flight gets the other's stand, in place of the proposed one.
+spec fn goes_elsewhere(swap: Swap, flight: Flight, other: Flight) -> Bool {
+  other.stand.name != flight.stand.name and swap.flight.stand == other.stand
 }
 
-// The flight gets the proposed stand, and the other gets the one that it had in the plan.
-spec fn gives_up_planned(swap: Swap, plan: Plan, flight: Flight) -> Bool {
+// The flight gets the other's stand, and the other gets the proposed one.
+spec fn gives_up_proposed(swap: Swap, flight: Flight, other: Flight) -> Bool {
+  goes_elsewhere(swap, flight, other) and swap.other.stand == flight.stand
+}
+
+// The flight gets the proposed stand or the other's, and the other gets the one that the flight had
+// in the plan.
+spec fn gives_up_planned(swap: Swap, plan: Plan, flight: Flight, other: Flight) -> Bool {
   plan.flight(flight.name) is some(planned)
     and planned.stand.name != flight.stand.name
-    and swap.flight.stand == flight.stand
+    and planned.stand.name != swap.flight.stand.name
+    and (swap.flight.stand == flight.stand or goes_elsewhere(swap, flight, other))
     and swap.other.stand == planned.stand
 }
 
@@ -48,15 +53,16 @@ spec fn gives_up_planned(swap: Swap, plan: Plan, flight: Flight) -> Bool {
 // get.
 spec fn is_trade(swap: Swap, plan: Plan, flight: Flight, other: Flight) -> Bool {
   moves_only_stands(swap, flight, other)
-    and (gives_up_proposed(swap, flight, other) or gives_up_planned(swap, plan, flight))
+    and (gives_up_proposed(swap, flight, other) or gives_up_planned(swap, plan, flight, other))
     and conflicts.clash_at_all(plan.timing, swap.flight, other)
 }
 
 // A swap that gives the flight its proposed stand comes first, and the rest follow the plan's order
-// of stands.
+// of stands. Of two for one stand, the one that hands over the proposed stand is first.
 spec fn rank(swap: Swap, plan: Plan, flight: Flight) -> Int {
   if swap.flight.stand.name == flight.stand.name { return -1 }
-  plan.stands.keys().find(swap.flight.stand.name) else -1
+  place = plan.stands.keys().find(swap.flight.stand.name) else -1
+  if swap.other.stand.name == flight.stand.name { 2 * place } else { 2 * place + 1 }
 }
 
 spec fn is_in_order(swaps: [Swap], plan: Plan, flight: Flight) -> Bool {
@@ -102,22 +108,35 @@ pub fn find(plan: Plan, flight: Flight) -> List<Swap> {
     }
   }
 
-  // Whichever stand was proposed, that includes simply trading the two flights' planned stands.
-  claim every other in plan.flights {
-    if plan.is_consistent() and plan.flight(flight.name) is some(planned) {
-      swap = Swap { flight: flight.on(other.stand), other: other.on(planned.stand) }
-      if conflicts.clash_at_all(plan.timing, swap.flight, other)
-          and conflicts.pass_together(plan, swap.flight, swap.other) {
-        result.has(swap)
-      }
-    }
-  }
-
-  // They're in order, and no stand is offered twice.
+  // They're in order, and none is offered twice.
   claim if plan.is_consistent() { is_in_order(result, plan, flight) }
 
   candidates(plan, flight)
     .filter(swap => { conflicts.pass_together(plan, swap.flight, swap.other) })
+}
+
+// **Planned stands.** Whichever stand was proposed, two flights that could simply trade the stands
+// that they have in the plan are told so.
+pub proof fn planned_stands_are_traded(
+  plan: Plan,
+  flight: Flight,
+  planned: Flight,
+  other: Flight,
+  swap: Swap,
+) {
+  require plan.is_consistent(), plan.stands.get(flight.stand.name) == flight.stand
+  require plan.flight(flight.name) == planned, plan.flights.has(other)
+  require swap == Swap { flight: flight.on(other.stand), other: other.on(planned.stand) }
+  require conflicts.clash_at_all(plan.timing, swap.flight, other)
+  require conflicts.pass_together(plan, swap.flight, swap.other)
+
+  claim find(plan, flight).has(swap)
+
+  prove plan.flights.has(planned)
+  prove planned.stand.name != other.stand.name
+  prove is_trade(swap, plan, flight, other)
+  prove is_only_obstacle(plan, swap.flight, other)
+  prove candidates(plan, flight).has(swap)
 }
 
 spec fn is_only_obstacle(plan: Plan, flight: Flight, obstacle: Flight) -> Bool {
@@ -127,7 +146,7 @@ spec fn is_only_obstacle(plan: Plan, flight: Flight, obstacle: Flight) -> Bool {
 }
 
 // A swap moves just one other flight, so it only helps on a stand where just one is in the way.
-// That leaves at most one candidate for each stand, however long the stay is.
+// That leaves at most two candidates for each stand, however long the stay is.
 fn candidates(plan: Plan, flight: Flight) -> List<Swap> {
   claim every swap in result {
     any other in plan.flights { moves_only_stands(swap, flight, other) }
@@ -151,16 +170,16 @@ fn candidates(plan: Plan, flight: Flight) -> List<Swap> {
 
   claim if plan.is_consistent() { is_in_order(result, plan, flight) }
 
+  planned_stand = plan.flight(flight.name)?.stand else flight.stand
+  leaves_planned_stand = planned_stand.name != flight.stand.name
   var found = List<Swap>()
 
   // The flight gets the proposed stand, and the other gets the one that it had in the plan.
-  if plan.flight(flight.name) is some(planned)
-      and planned.stand.name != flight.stand.name
-      and only_obstacle(plan, flight) is some(other) {
-    found.push(Swap { flight, other: other.on(planned.stand) })
+  if leaves_planned_stand and only_obstacle(plan, flight) is some(other) {
+    found.push(Swap { flight, other: other.on(planned_stand) })
   }
 
-  // The flight gets the other's stand, and the other gets the proposed one.
+  // The flight gets the other's stand, and the other gets the proposed one or the planned one.
   for name, stand in plan.stands {
     invariant every other in plan.flights {
       every swap: Swap {
@@ -168,20 +187,24 @@ fn candidates(plan: Plan, flight: Flight) -> List<Swap> {
             and is_trade(swap, plan, flight, other)
             and is_only_obstacle(plan, swap.flight, other) {
           found.has(swap)
-            or (gives_up_proposed(swap, flight, other) and _rest.has(other.stand.name))
+            or (swap.flight.stand.name != flight.stand.name and _rest.has(other.stand.name))
         }
       }
     }
 
     invariant if plan.is_consistent() {
-      is_in_order(found, plan, flight)
-        and every swap in found { rank(swap, plan, flight) < plan.stands.size - _rest.size() }
+      is_in_order(found, plan, flight) and every swap in found {
+        rank(swap, plan, flight) < 2 * (plan.stands.size - _rest.size())
+      }
     }
 
     if name == flight.stand.name { continue }  // Trading a stand for itself would move nobody.
     moved = flight.on(stand)
     if only_obstacle(plan, moved) is some(other) and other.stand.name == name {
       found.push(Swap { flight: moved, other: other.on(flight.stand) })
+      if leaves_planned_stand and name != planned_stand.name {
+        found.push(Swap { flight: moved, other: other.on(planned_stand) })
+      }
     }
   }
 

@@ -26,5 +26,5 @@ test "the swap for the proposed stand is first, and the rest follow the plan's o
 
   found = find(plan, parked("late", "C", 0, 50))
   expect found.map(swap => "{swap.flight.stand.name}, {swap.other.name} to {swap.other.stand.name}")
-    == ["C, on_c to A", "D, on_d to C", "B, on_b to C"]
+    == ["C, on_c to A", "D, on_d to C", "D, on_d to A", "B, on_b to C", "B, on_b to A"]
 }
