@@ -1,3 +1,4 @@
+import file_details
 import system { At, FakeDisk }
 import ./sample
 
@@ -52,6 +53,21 @@ test "a new file is noticed even if it has the old one's size and time" {
   io.save(path, newer_plan())
   after = io.stat(path) else panic("there's no plan")
   expect after.size == before.size and after.modified == before.modified
+  expect loaded.is_stale(path)
+}
+
+// Writes into the file that's there and puts its time back, as `cp -p` does.
+fn rewrite_in_place(contents: Str) {
+  before = io.stat(path) else panic("there's no plan")
+  Fs.write_file("plan.json", contents)
+  file_details.set_times(path, before.modified, before.modified)
+}
+
+test "a change is noticed even if the file keeps its identity, size and time" {
+  loaded = load(path)
+  before = io.stat(path)
+  rewrite_in_place(newer_plan())
+  expect io.stat(path) == before
   expect loaded.is_stale(path)
 }
 
