@@ -46,6 +46,13 @@ pub fn follow(path: Path) {
 // Whether the file may have changed since this plan was read. That's so for a moment after each
 // change, and for as long as the file is broken or missing.
 pub fn Loaded.is_stale(self, path: Path) -> Bool {
+  // A plan is never called current unless it's the one that its file describes now.
+  claim if not result {
+    any io.read(from, _) returned contents {
+      from == path and plan_file.parse(contents) returns plan and identical(plan, @plan)
+    }
+  }
+
   // **Stale plans.** A plan is current exactly when its file is there, and looks as it did.
   claim io.stat called
   claim result

@@ -1,5 +1,7 @@
 import file_details
+import net
 import system { At, FakeDisk }
+import tasks
 import ./sample
 
 const path: Path = "plan.json"
@@ -76,4 +78,50 @@ test "a plan is stale if its file can't be looked at" {
   FileInfo.stat.answer_next(:failed(:denied))
   expect loaded.is_stale(path)
   expect not loaded.is_stale(path)
+}
+
+type NoSighup {}
+
+NoSighup is Reload {
+  fn wait(self, _seen: Int) -> Reload.wait {
+    _ = tasks.sleep(forever)
+    :timed_out
+  }
+}
+
+type Update = renamed | in_place | broken | removed
+
+fn apply(update: Update, buffer_minutes: Int) {
+  plan = sample.plan_json.replace(`"buffer_minutes": 15`, "\"buffer_minutes\": {buffer_minutes}")
+  match update {
+    :in_place if io.stat(path) is not none => rewrite_in_place(plan)
+    :renamed | :in_place => io.save(path, plan)
+    :broken => io.save(path, plan.replace("EK29", "AF12"))
+    :removed => io.remove(path)
+  }
+}
+
+// Two digits, so that every plan has the same size.
+type BufferMinutes = Int where 14 <= it <= 17
+
+test "however the file changes, an old plan is marked, and a good one is soon taken up" (
+  updates: List<(Update, BufferMinutes)>,
+) with Reload = NoSighup {} {
+  with Current = load(path) {
+    tasks.cancel_when(
+      () => {
+        for (update, minutes) in updates {
+          is_good = update is :renamed | :in_place
+          was_in_use = Current.get().plan.timing.buffer == minutes * 60_000
+          apply(update, minutes)
+          if not is_good or not was_in_use { expect Current.get().is_stale(path) }
+
+          _ = tasks.sleep(3s)
+          expect Current.get().is_stale(path) == not is_good
+          if is_good { expect Current.get().plan.timing.buffer == minutes * 60_000 }
+        }
+      },
+      () => follow(path),
+    )
+  }
 }
