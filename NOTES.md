@@ -11,9 +11,6 @@
 4. **Does a pushback block arrivals?** The spec speaks of lanes for backing out, so only two
    pushbacks conflict. An aircraft that taxis in along the lane doesn't.
 5. **Who may ask?** The spec has no sign-in. Anyone who can reach the port can learn the plan.
-6. **Does the airport's system rename each new plan into place?** A change is noticed by the file's
-   identity, size and modification time. One that's written in place and keeps all three would go
-   unnoticed, and break rule 6 below.
 
 ## Rules that must always hold
 1. An aircraft on a combined stand blocks both of its smaller stands for its whole stay and the
@@ -47,5 +44,7 @@
 - A datagram is ignored if it has two `id`s, or a `token` that's neither text nor null.
 - A request without a valid token is ignored if it's shorter than the `token_needed` reply would be.
   A whole request never is.
+- The plan's file is read for each answer, each second and on SIGHUP, so it can't be a pipe. A
+  reload that keeps failing in one way is logged once.
 - The server exits with 2 for a bad option or a plan that it can't read at the start, with 1 if it
   can't listen, and with 0 on SIGTERM.

@@ -101,8 +101,8 @@ These hold for every plan and request.
   route.
 - A reply's JSON has the request's `id`, and the very conflicts, times and swaps that were found,
   with a count of any that it leaves out.
-- In an answer or a refusal, `stale_plan` is false exactly when the file, looked at for that
-  request, has the identity, size and modification time that it had just before that plan was read.
+- In an answer or a refusal, `stale_plan` is false exactly when the file, read for that request,
+  has the very bytes that the reply's plan came from.
 - A request gets at most one datagram back, and only its sender does. It's a `token_needed` reply,
   or nothing, unless the request has the token for that address.
 - A `token_needed` reply is never larger than its request. It holds the request's `id` and the
@@ -111,9 +111,8 @@ These hold for every plan and request.
 
 **Where the proofs stop.** They begin with what the JSON library decodes, and end with the bytes
 that are handed to the socket. They rely on Stet's libraries and on the operating system, and they
-take the table of wingspans as given. A file that changes but keeps its identity, size and
-modification time isn't noticed, so always rename a new file over the old one. Nothing proves that a
-token is hard to guess, or limits the time or memory that a request takes.
+take the table of wingspans as given. Nothing proves that a token is hard to guess, or limits the
+time or memory that a request takes.
 
 ## What's only tested
 - That a valid plan is accepted and one that makes no sense is refused, the names of the JSON's
@@ -123,7 +122,7 @@ token is hard to guess, or limits the time or memory that a request takes.
 - That the largest reply fits in a datagram, and that a whole request is long enough to get a token.
 - That a new plan is taken up within a few seconds, that a restart ends the old tokens, and the exit
   codes.
-- Speed. With 300 stands and 36,000 flights, an answer with suggestions takes about 30 ms. Requests
+- Speed. With 300 stands and 36,000 flights, an answer with suggestions takes about 40 ms. Requests
   are worked out one at a time. test/run.stet prints these times, but sets no close limit on them.
 
 The limits on names, times and minutes are checked at run time, as a plan or a request is read.

@@ -73,9 +73,9 @@ test "a change is noticed even if the file keeps its identity, size and time" {
   expect loaded.is_stale(path)
 }
 
-test "a plan is stale if its file can't be looked at" {
+test "a plan is stale if its file can't be read" {
   loaded = load(path)
-  FileInfo.stat.answer_next(:failed(:denied))
+  Fs.read.answer_next(:failed(:denied))
   expect loaded.is_stale(path)
   expect not loaded.is_stale(path)
 }
@@ -112,9 +112,11 @@ test "however the file changes, an old plan is marked, and a good one is soon ta
       () => {
         for (update, minutes) in updates {
           is_good = update is :renamed | :in_place
-          was_in_use = Current.get().plan.timing.buffer == minutes * 60_000
           apply(update, minutes)
-          if not is_good or not was_in_use { expect Current.get().is_stale(path) }
+          loaded = Current.get()
+          if not is_good or loaded.plan.timing.buffer != minutes * 60_000 {
+            expect loaded.is_stale(path)
+          }
 
           _ = tasks.sleep(3s)
           expect Current.get().is_stale(path) == not is_good

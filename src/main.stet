@@ -23,8 +23,10 @@ data Options is cli.Cli {
 // The claims on handle_datagram cover all that the server sends.
 claim never uses Udp except [net.listen_udp, next_datagram, handle_datagram]
 
-// Further requests wait in the system's buffer, which drops them once it's full.
-const max_requests_at_once = 64
+// Requests share one core, and each holds a copy of the plan's file. So more at once would only use
+// memory, and hold up a reload or a stop. The others wait in the system's buffer, which drops them
+// once it's full.
+const max_requests_at_once = 1
 
 data Datagram { sender: net.Peer, bytes: List<u8> }
 

@@ -147,6 +147,30 @@ test "a new plan that makes no sense isn't taken up, and the log says why" {
   })
 }
 
+test "SIGHUP takes a new plan up at once" {
+  with_server(() => {
+    since = checkpoint()
+    scenarios.reload_config([("plan.json", delayed_plan())])
+    expect ask_for_14("screen") == "current conflict" and checkpoint().at - since.at < 500
+  })
+}
+
+test "a reload that keeps failing in one way is logged once" {
+  with_server(() => {
+    for _ in 0..2 {
+      before = checkpoint()
+      remove_file("plan.json")
+      wait(3s)
+      after = checkpoint()
+      wait(10s)
+      expect before.was_logged("reload: failed") and not after.was_logged("reload: failed")
+
+      write_file("plan.json", sample.plan_json)
+      wait(3s)
+    }
+  })
+}
+
 test "the server stops promptly when it's told to" {
   with_server(() => {
     since = checkpoint()
