@@ -10,7 +10,17 @@
    an empty stand isn't a swap, and isn't suggested.
 4. **Does a pushback block arrivals?** The spec speaks of lanes for backing out, so only two
    pushbacks conflict. An aircraft that taxis in along the lane doesn't.
-5. **Who may ask?** The spec has no sign-in. Anyone who can reach the port can learn the plan.
+5. **Who may ask?** The spec has no sign-in. Anyone who can reach the port can learn the plan, and
+   a screen that asks without a pause slows the others, since nobody has a quota.
+6. **Should a combined stand's rules reach its smaller stands?** They don't. If an aircraft on 11
+   closes 10, a flight still fits on 10R, and a lane that lists only 10 isn't checked for 10L or
+   10R. So a plan has to name the smaller stands. The alternative could close a half that's clear.
+7. **Should a plan with a likely slip be refused?** `combines` or a lane may list just one stand, or
+   one stand twice. With `["10L", "10L"]` written for `["10L", "10R"]`, an aircraft on 10 doesn't
+   block 10R. Refusing would catch that, but would also hold up a plan whose repeat is harmless.
+8. **Should a request with an unreadable `id` or `token` get an error?** It's ignored, so its screen
+   only sees timeouts. That's so for an `id` beyond 64 signed bits, a `token` that's neither text
+   nor null, two of either, and a datagram that isn't UTF-8 or begins with a byte-order mark.
 
 ## Rules that must always hold
 1. An aircraft on a combined stand blocks both of its smaller stands for its whole stay and the
@@ -41,7 +51,6 @@
 - Times count to the millisecond, and anything finer is dropped. The buffer and the pushback may
   each be from 0 to 1,440 minutes.
 - An unknown field in a request or the plan is refused, as is a name that isn't a stand's.
-- A datagram is ignored if it has two `id`s, or a `token` that's neither text nor null.
 - A request without a valid token is ignored if it's shorter than the `token_needed` reply would be.
   A whole request never is.
 - The plan's file is read for each answer, each second and on SIGHUP, so it can't be a pipe. A

@@ -40,7 +40,7 @@ print(json.dumps(send(request)))
 
 | In a request | |
 |-|-|
-| `id` | Any integer, which comes back as `reply_to`. A datagram without one is ignored. |
+| `id` | A signed 64-bit integer, which comes back as `reply_to`. A datagram without one is ignored. |
 | `token` | From a `token_needed` reply. It shows that the sender's address isn't forged, and lasts until the server restarts. |
 | `flight`, `stand` | The proposal. It takes the place of that flight's entry in the plan. |
 | `arrival`, `departure` | RFC 3339 times, in any zone. Replies use UTC. |
@@ -117,6 +117,7 @@ time or memory that a request takes.
 ## What's only tested
 - That a valid plan is accepted and one that makes no sense is refused, the names of the JSON's
   fields, and which error a refused request gets.
+- Which datagrams count as requests, and that their `id` and `token` are read correctly.
 - The order of a reply's conflicts, and that none is listed twice. Replies are compared with a
   minute-by-minute model on 3,000 random airports.
 - That the largest reply fits in a datagram, and that a whole request is long enough to get a token.

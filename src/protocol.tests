@@ -209,6 +209,13 @@ test "a datagram isn't a request unless it has one integer id, and any token is 
   expect read_header(datagram) is none
 }
 
+test "an id has 64 signed bits, and a datagram is UTF-8 with no byte-order mark" {
+  expect read_header(`{"id":9223372036854775807}`)?.id == Int.max_value()
+  expect read_header(`{"id":9223372036854775808}`) is none
+  expect read_header(concat([[0xef, 0xbb, 0xbf], `{"id":1}`])) is none
+  expect read_header(concat([`{"id":1,"flight":"`, [0xe9], `"}`])) is none
+}
+
 test "a reply isn't taken for a request" {
   expect read_header(reply_to(request("AF12", "14", "20:00", "21:00"))) is none
   expect read_header(reply_to(`{"id":1}`)) is none
