@@ -132,10 +132,6 @@ pub proof fn planned_stands_are_traded(
 
   claim find(plan, flight).has(swap)
 
-  prove plan.flights.has(planned)
-  prove planned.stand.name != other.stand.name
-  prove is_trade(swap, plan, flight, other)
-  prove is_only_obstacle(plan, swap.flight, other)
   prove candidates(plan, flight).has(swap)
 }
 
