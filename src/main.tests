@@ -147,6 +147,57 @@ test "a new plan that makes no sense isn't taken up, and the log says why" {
   })
 }
 
+// A flight that isn't in the plan asks for stand 10R, while EK29 is on stand 10.
+fn request_for_10r() -> Text {
+  request("ZZ1", "10R", "08:30", "09:30", `,"size":"C","arrival_route":"passport_control"`)
+    .replace(`"id":1`, `"id":7`)
+}
+
+const answer_for_10r = `{"reply_to":7,"stale_plan":false,"fits":false,`
+  + `"conflicts":[{"rule":"overlapping_stand","flight":"EK29","stand":"10",`
+  + `"arrival":"2027-01-07T08:00:00Z","departure":"2027-01-07T10:00:00Z"}],`
+  + `"earlier":{"arrival":"2027-01-07T06:45:00Z","departure":"2027-01-07T07:45:00Z"},`
+  + `"later":{"arrival":"2027-01-07T10:15:00Z","departure":"2027-01-07T11:15:00Z"},"swaps":[]}`
+
+test "the server doesn't start if a list names a stand twice, and says where" {
+  (before, after, reason) = each(
+    (`["10L", "10R"]`, `["10L", "10L"]`, "stand 10 combines 10L twice"),
+    (`["10L", "10R"]`, `["10L", "10R", "10L"]`, "stand 10 combines 10L twice"),
+    (`["12", "14"]`, `["12", "12"]`, "lane east lists stand 12 twice"),
+    (`["12", "14"]`, `["12", "14", "12"]`, "lane east lists stand 12 twice"),
+  )
+  plan = sample.plan_json.replace(before, after)
+  scenarios.run(main, autostart: false, files: [("plan.json", plan)], () => {
+    server = scenarios.start_command("--listen 127.0.0.1:8090 --plan plan.json")
+    expect server.wait_for_exit(5s) == 2
+    expect server.stderr().contains(reason)
+  })
+}
+
+test "a new plan with a stand twice in a list isn't taken up, and the log says why" {
+  with_server(() => {
+    since = checkpoint()
+    write_file("plan.json", sample.plan_json.replace(`["10L", "10R"]`, `["10L", "10L"]`))
+    wait(5s)
+    expect ask("screen", request_for_10r())
+      == answer_for_10r.replace(`"stale_plan":false`, `"stale_plan":true`)
+    expect since.was_logged("stand 10 combines 10L twice")
+
+    write_file("plan.json", sample.plan_json)
+    expect ask("screen", request_for_10r()) == answer_for_10r
+  })
+}
+
+test "a stand may combine just one other, and a stand may be in two lanes" {
+  with_server(() => {
+    plan = sample.plan_json.replace(`["10L", "10R"]`, `["10L"]`).replace(`"11"]`, `"11", "12"]`)
+    write_file("plan.json", plan)
+    wait(5s)
+    expect ask("screen", request_for_10r())
+      == `{"reply_to":7,"stale_plan":false,"fits":true,"conflicts":[],"swaps":[]}`
+  })
+}
+
 test "SIGHUP takes a new plan up at once" {
   with_server(() => {
     since = checkpoint()
