@@ -13,6 +13,8 @@ const check_interval = 1s
 pub type Loaded { pub readonly plan: Frozen<Plan>, source: Frozen<List<u8>> }
   claim @plan.is_consistent()
   claim if plan_file.parse(@source) returns plan { identical(plan, @plan) }
+  // **Repeated stands.** Every answer comes from a Loaded, so none is from a file that has one.
+  claim plan_file.lists_stands_once(@source)
 
 pub shared port Current = Loaded { get, set }
 

@@ -140,6 +140,19 @@ spec fn has_distinct_stands(file: PlanFile) -> Bool {
   }
 }
 
+spec fn is_repeated(name: Name, names: [Name]) -> Bool { names.count(other => other == name) > 1 }
+
+spec fn has_no_repeat(names: [Name]) -> Bool {
+  every name in names { not is_repeated(name, names) }
+}
+
+// Whether this is a plan's file in which no `combines` list or lane names a stand twice.
+pub spec fn lists_stands_once(contents: [u8]) -> Bool {
+  json.decode_strict<PlanFile>(contents) returns file
+    and (every entry in file.stands { has_no_repeat(entry.combines) })
+    and every lane in file.pushback_lanes { has_no_repeat(lane.stands) }
+}
+
 // ## Reading it
 
 // A plan may have conflicts, since those are what planners ask about.
@@ -150,6 +163,7 @@ pub fn parse(contents: [u8]) -> Plan fails Invalid {
   }
 
   claim if succeeds { result.is_consistent() }
+  claim if succeeds { lists_stands_once(contents) }
 
   // **Combined stands.** Parking on one never escapes a lane or a limit of a stand that it
   // combines.

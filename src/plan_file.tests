@@ -20,6 +20,38 @@ test "a plan that doesn't make sense is refused" {
   expect parse_changed("T10:00", "T08:00") fails :departs_too_soon("EK29")
 }
 
+type SmallStand = a | b | c
+type StandList = List<SmallStand> where it.size <= 4
+
+fn stand_entry(name: Name, combines: List<Name> = []) -> StandEntry {
+  StandEntry { name, max_size: :c, arrival_routes: [], combines }
+}
+
+test "a list of stands may be short or overlap others, and is refused just if it has a repeat" (
+  drawn: StandList,
+) {
+  var lists: List<List<Name>> = List.filled(4, ["a", "b"])
+  lists[each(0..4)] = drawn.map(stand => Name(stand.name))
+  contents = json.encode(PlanFile {
+    buffer_minutes: 15,
+    pushback_minutes: 5,
+    stands: SmallStand.all.map(stand => stand_entry(stand.name))
+      + [stand_entry("P", lists[0]), stand_entry("Q", lists[1])],
+    neighbor_limits: [],
+    pushback_lanes: [
+      LaneEntry { name: "west", stands: lists[2] },
+      LaneEntry { name: "east", stands: lists[3] },
+    ],
+    flights: [],
+  })
+
+  if Set.of(drawn).size == drawn.size {
+    expect parse(contents) succeeds
+  } else {
+    expect parse(contents) fails
+  }
+}
+
 test "a misspelled or missing field is refused, and not given a default" {
   expect parse_changed(`"max_size"`, `"maxsize"`) fails :bad_json(_)
   expect parse_changed(`"combines"`, `"combine"`) fails :bad_json(_)
