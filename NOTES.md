@@ -15,9 +15,6 @@
 6. **Should a combined stand's rules reach its smaller stands?** They don't. If an aircraft on 11
    closes 10, a flight still fits on 10R, and a lane that lists only 10 isn't checked for 10L or
    10R. So a plan has to name the smaller stands. The alternative could close a half that's clear.
-7. **Should a plan with a likely slip be refused?** `combines` or a lane may list just one stand, or
-   one stand twice. With `["10L", "10L"]` written for `["10L", "10R"]`, an aircraft on 10 doesn't
-   block 10R. Refusing would catch that, but would also hold up a plan whose repeat is harmless.
 8. **Should a request with an unreadable `id` or `token` get an error?** It's ignored, so its screen
    only sees timeouts. That's so for an `id` beyond 64 signed bits, a `token` that's neither text
    nor null, two of either, and a datagram that isn't UTF-8 or begins with a byte-order mark.
@@ -31,6 +28,7 @@
 4. Every suggested swap passes all the checks for both flights.
 5. A suggested time passes all the checks, and no nearer time in that direction does.
 6. I'm never given an answer from an old plan without being told so.
+7. No answer ever comes from a plan that names a stand twice in one `combines` list or one lane.
 
 ## Other rules
 - An aircraft of any size on a combined stand counts as being on each of its smaller stands, so it

@@ -71,6 +71,10 @@ why and answers from the last good one, with `stale_plan` set.
 
 A name is 1 to 32 letters, digits or any of `- _ . / :`, and case matters.
 
+A plan is invalid if one `combines` list, or one lane's `stands`, names a stand more than once. The
+reason names the combined stand or the lane, and the repeated stand. A list may have one stand or
+none, and a stand may be in several lanes and in several combined stands.
+
 ## What's proved
 These hold for every plan and request.
 
@@ -96,6 +100,7 @@ These hold for every plan and request.
 **From the file and the request to the reply**
 - A plan that's accepted has just the stands, flights, lanes, limits and minutes that its file does.
   A combined stand also has the lanes and limits of its parts.
+- No answer comes from a plan that names a stand twice in one `combines` list or one lane.
 - The flight that's checked is the one that the request describes. A well-formed request is refused
   only for times that are out of order, an unknown stand, or a new flight without its size and
   route.

@@ -44,6 +44,8 @@ pub type Invalid =
   | repeated_stand(Name)
   | repeated_lane(Name)
   | repeated_flight(Name)
+  | repeated_part(stand: Name, part: Name)
+  | repeated_in_lane(lane: Name, stand: Name)
   | unknown_stand(Name)
   | part_is_combined(stand: Name, part: Name)
   | own_neighbor(Name)
@@ -56,6 +58,8 @@ pub Invalid is Shown {
       :repeated_stand(name) => "stand {name} is listed twice"
       :repeated_lane(name) => "lane {name} is listed twice"
       :repeated_flight(name) => "flight {name} is listed twice"
+      :repeated_part(stand, part) => "stand {stand} combines {part} twice"
+      :repeated_in_lane(lane, stand) => "lane {lane} lists stand {stand} twice"
       :unknown_stand(name) => "there's no stand {name}"
       :part_is_combined(stand, part) => "stand {stand} combines {part}, which is combined itself"
       :own_neighbor(name) => "stand {name} can't be its own neighbor"
@@ -146,11 +150,14 @@ spec fn has_no_repeat(names: [Name]) -> Bool {
   every name in names { not is_repeated(name, names) }
 }
 
+spec fn has_no_repeat_in_lists(file: PlanFile) -> Bool {
+  (every entry in file.stands { has_no_repeat(entry.combines) })
+    and every lane in file.pushback_lanes { has_no_repeat(lane.stands) }
+}
+
 // Whether this is a plan's file in which no `combines` list or lane names a stand twice.
 pub spec fn lists_stands_once(contents: [u8]) -> Bool {
-  json.decode_strict<PlanFile>(contents) returns file
-    and (every entry in file.stands { has_no_repeat(entry.combines) })
-    and every lane in file.pushback_lanes { has_no_repeat(lane.stands) }
+  json.decode_strict<PlanFile>(contents) returns file and has_no_repeat_in_lists(file)
 }
 
 // ## Reading it
@@ -185,9 +192,25 @@ pub fn parse(contents: [u8]) -> Plan fails Invalid {
   Plan { timing, stands, flights }
 }
 
-// A misspelled name would silently turn a check off, so every name has to be a stand's.
+fn first_repeat(names: [Name]) -> Name? {
+  claim if result is some(name) { is_repeated(name, names) } else { has_no_repeat(names) }
+
+  var seen = Set<Name>()
+  for at, name in names {
+    invariant every listed: Name {
+      names[..at].count(other => other == listed) == if seen.has(listed) { 1 } else { 0 }
+    }
+
+    if not seen.add(name) { return name }
+  }
+
+  none
+}
+
+// A mistyped name would silently turn a check off, so every name has to be a stand's, and no list
+// may have one twice.
 fn check_stands(file: PlanFile) fails Invalid {
-  claim if succeeds { has_distinct_stands(file) }
+  claim if succeeds { has_distinct_stands(file) and has_no_repeat_in_lists(file) }
   claim if succeeds {
     every entry in file.stands {
       every part in entry.combines {
@@ -217,6 +240,8 @@ fn check_stands(file: PlanFile) fails Invalid {
       if not is_combined.has(part) { fail :unknown_stand(part) }
       if is_combined[part] { fail :part_is_combined(entry.name, part) }
     }
+
+    if first_repeat(entry.combines) is some(part) { fail :repeated_part(entry.name, part) }
   }
 
   for limit in file.neighbor_limits {
@@ -231,6 +256,8 @@ fn check_stands(file: PlanFile) fails Invalid {
     for name in lane.stands {
       if not is_combined.has(name) { fail :unknown_stand(name) }
     }
+
+    if first_repeat(lane.stands) is some(name) { fail :repeated_in_lane(lane.name, name) }
   }
 }
 
