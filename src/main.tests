@@ -28,9 +28,12 @@ fn ask(screen: Str, request: Str) -> Text {
 }
 
 fn with_token(request: Str, challenge: Str) -> Text {
-  token = json.parse(challenge).at("token").text()
-  "\{\"token\":\"{token}\",{request[1..]}"
+  with_token_json(request, token_json(challenge))
 }
+
+fn token_json(challenge: Str) -> Text { json.quote(json.parse(challenge).at("token").text()) }
+
+fn with_token_json(request: Str, value: Str) -> Text { "\{\"token\":{value},{request[1..]}" }
 
 test "a sender without a token learns nothing, and needs a new one after a restart" {
   with_server(() => {
@@ -195,6 +198,42 @@ test "a stand may combine just one other, and a stand may be in two lanes" {
     wait(5s)
     expect ask("screen", request_for_10r())
       == `{"reply_to":7,"stale_plan":false,"fits":true,"conflicts":[],"swaps":[]}`
+  })
+}
+
+const challenge_start = `{"reply_to":7,"error":"token_needed","token":"`
+
+test "a request may begin with a byte-order mark" {
+  with_server(() => {
+    mark: List<u8> = [0xef, 0xbb, 0xbf]
+    challenge = send("screen", concat([mark, request_for_10r()]))
+    expect challenge.starts_with(challenge_start)
+
+    signed = with_token(request_for_10r(), challenge)
+    expect send("screen", signed) == answer_for_10r
+    expect send("screen", concat([mark, signed])) == answer_for_10r
+  })
+}
+
+test "a token that isn't text counts as no token" {
+  with_server(() => {
+    good = token_json(send("screen", request_for_10r()))
+    for value in ["0", "false", "null", "[]", "\{}", "[{good}]"] {
+      challenge = send("screen", with_token_json(request_for_10r(), value))
+      expect challenge.starts_with(challenge_start)
+      expect send("screen", with_token(request_for_10r(), challenge)) == answer_for_10r
+    }
+  })
+}
+
+test "there's no reply without room for a challenge, with an unusable id, or with two tokens" {
+  with_server(() => {
+    challenge = send("screen", request_for_10r())
+    signed = with_token(request_for_10r(), challenge)
+    expect send("screen", `{"id":7,"token":0}`) == ""
+    expect send("screen", request_for_10r().replace(`"id":7`, `"id":"7"`)) == ""
+    expect send("screen", signed.replace(`"id":7`, `"id":"7"`)) == ""
+    expect send("screen", with_token(signed, challenge)) == ""
   })
 }
 
