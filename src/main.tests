@@ -237,6 +237,15 @@ test "there's no reply without room for a challenge, with an unusable id, or wit
   })
 }
 
+test "a challenge is sent just if it's no larger than the datagram, counting any byte-order mark" {
+  start = each("", "\u{feff}") + each(`{"id":7}`, `{"id":7,"token":0}`)
+  with_server(() => {
+    challenge = send("screen", request_for_10r())
+    expect send("screen", start + " ".repeat(challenge.size - start.size)) == challenge
+    expect send("screen", start + " ".repeat(challenge.size - start.size - 1)) == ""
+  })
+}
+
 test "SIGHUP takes a new plan up at once" {
   with_server(() => {
     since = checkpoint()

@@ -1,3 +1,4 @@
+import random
 import ./airport { Stand, Timing }
 import ./sample { request }
 
@@ -214,6 +215,42 @@ test "an id has 64 signed bits, and a datagram is UTF-8 with no byte-order mark"
   expect read_header(`{"id":9223372036854775808}`) is none
   expect read_header(concat([[0xef, 0xbb, 0xbf], `{"id":1}`])) is none
   expect read_header(concat([`{"id":1,"flight":"`, [0xe9], `"}`])) is none
+}
+
+const mark: List<u8> = [0xef, 0xbb, 0xbf]
+
+test "any object with an id is a request, unless it gives the id or the token twice" (
+  id: Int,
+  token: json.Sample?,
+  others: List<(Text, json.Sample)>,
+  is_marked: Bool,
+  seed: u64,
+) {
+  var own: List<Text> = ["\"id\":{id}"]
+  if token is some(value) { own.push("\"token\":{value.tree().json()}") }
+  var members = own + others.map(((name, value)) => "{json.quote("_{name}")}:{value.tree().json()}")
+  var rng = random.new(seed)
+  rng.shuffle(edit members)
+  unclosed = concat([if is_marked { mark } else { [] }, "\{", members.join(",")])
+
+  text: Text? = if token is some(:text(given)) { given } else { none }
+  expect read_header(concat([unclosed, "}"])) == Header { id, token: text }
+  for again in own { expect read_header(concat([unclosed, ",{again}}"])) is none }
+}
+
+fn reply_or_silence(datagram: [u8]) -> (Header, Text)? {
+  header = try read_header(datagram)
+  (header, respond(sample.plan(), stale_plan: false, header, datagram))
+}
+
+test "a byte-order mark changes no reply, not even the column that a refusal names" {
+  good = request("AF12", "10L", "07:00", "08:30", `,"token":"abcd"`)
+  for at in 0..good.size {
+    for slip in ["", " ", "\n", "x", "0", `","x":"`] {
+      datagram = concat([good[..at], slip, good[at + 1..]])
+      expect reply_or_silence(mark + datagram) == reply_or_silence(datagram)
+    }
+  }
 }
 
 test "a reply isn't taken for a request" {
