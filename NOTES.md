@@ -15,9 +15,6 @@
 6. **Should a combined stand's rules reach its smaller stands?** They don't. If an aircraft on 11
    closes 10, a flight still fits on 10R, and a lane that lists only 10 isn't checked for 10L or
    10R. So a plan has to name the smaller stands. The alternative could close a half that's clear.
-8. **Should a request with an unreadable `id` or `token` get an error?** It's ignored, so its screen
-   only sees timeouts. That's so for an `id` beyond 64 signed bits, a `token` that's neither text
-   nor null, two of either, and a datagram that isn't UTF-8 or begins with a byte-order mark.
 
 ## Rules that must always hold
 1. An aircraft on a combined stand blocks both of its smaller stands for its whole stay and the
@@ -29,6 +26,8 @@
 5. A suggested time passes all the checks, and no nearer time in that direction does.
 6. I'm never given an answer from an old plan without being told so.
 7. No answer ever comes from a plan that names a stand twice in one `combines` list or one lane.
+8. A sender without its own token never gets more than a `token_needed` reply, no larger than what
+   it sent.
 
 ## Other rules
 - An aircraft of any size on a combined stand counts as being on each of its smaller stands, so it
@@ -50,7 +49,7 @@
   each be from 0 to 1,440 minutes.
 - An unknown field in a request or the plan is refused, as is a name that isn't a stand's.
 - A request without a valid token is ignored if it's shorter than the `token_needed` reply would be.
-  A whole request never is.
+  A whole request never is. A byte-order mark counts toward its size.
 - The plan's file is read for each answer, each second and on SIGHUP, so it can't be a pipe. A
   reload that keeps failing in one way is logged once.
 - The server exits with 2 for a bad option or a plan that it can't read at the start, with 1 if it

@@ -40,8 +40,8 @@ print(json.dumps(send(request)))
 
 | In a request | |
 |-|-|
-| `id` | A signed 64-bit integer, which comes back as `reply_to`. A datagram without one is ignored. |
-| `token` | From a `token_needed` reply. It shows that the sender's address isn't forged, and lasts until the server restarts. |
+| `id` | A signed 64-bit integer, which comes back as `reply_to`. |
+| `token` | From a `token_needed` reply. It shows that the sender's address isn't forged, and lasts until the server restarts. A value that isn't text counts as no token. |
 | `flight`, `stand` | The proposal. It takes the place of that flight's entry in the plan. |
 | `arrival`, `departure` | RFC 3339 times, in any zone. Replies use UTC. |
 | `size`, `arrival_route` | Needed for a flight that isn't in the plan. Otherwise they override the plan's. |
@@ -54,6 +54,13 @@ print(json.dumps(send(request)))
 | `conflicts_left_out`, `swaps_left_out` | Counts, given only if there were over 200 conflicts or 100 swaps. |
 | `stale_plan` | True if the plan's file has changed, and this reply is still from the old plan. **Show it to the planner.** |
 | `error` | In place of an answer: `token_needed` with a `token`, or `bad_request`, `unknown_flight` or `unknown_stand` with a `detail`. |
+
+One byte-order mark at the very start of a datagram is skipped. These datagrams get no reply:
+- one that isn't one JSON object in UTF-8
+- one without a usable `id`
+- one that gives `id` or `token` twice
+- one without its sender's token that's smaller than the `token_needed` reply would be. A whole
+  request never is.
 
 ## The plan
 [example/plan.json](example/plan.json) shows the format. To update the plan, rename a new file over
@@ -122,7 +129,8 @@ time or memory that a request takes.
 ## What's only tested
 - That a valid plan is accepted and one that makes no sense is refused, the names of the JSON's
   fields, and which error a refused request gets.
-- Which datagrams count as requests, and that their `id` and `token` are read correctly.
+- Which datagrams count as requests, that their `id` and `token` are read correctly, and that a
+  byte-order mark changes no answer or refusal.
 - The order of a reply's conflicts, and that none is listed twice. Replies are compared with a
   minute-by-minute model on 3,000 random airports.
 - That the largest reply fits in a datagram, and that a whole request is long enough to get a token.

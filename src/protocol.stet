@@ -14,7 +14,10 @@ const max_swaps_listed = 100
 
 // What makes a datagram a request. A reply has no `id`, so two servers can't be set answering each
 // other forever.
-pub data Header is Json { id: Int, token: Text? = none }
+data RawHeader is Json { id: Int, token: json.RawJson? }
+
+// A token that isn't text counts as none.
+pub data Header { id: Int, token: Text? = none }
 
 data Request is Json {
   id: Int,
@@ -62,7 +65,13 @@ data ErrorReply is Json { reply_to: Int, stale_plan: Bool, error: Problem, detai
 const max_detail_size = 200
 
 // Returns none if the datagram isn't a request, and so gets no reply.
-pub fn read_header(datagram: [u8]) -> Header? { json.try_decode<Header>(try datagram.utf8()) }
+pub fn read_header(datagram: [u8]) -> Header? {
+  // One byte-order mark is skipped, as `decode_strict` does when it reads the whole request.
+  text = (try datagram.utf8()).trim_prefix("\u{feff}")
+  raw = try json.try_decode<RawHeader>(text)
+  token = if raw.token is some(value) { json.unquote(value.text()) } else { none }
+  Header { id: raw.id, token }
+}
 
 pub fn respond(plan: Plan, stale_plan: Bool, header: Header, datagram: [u8]) -> Text {
   // **Replies.** The text is the answer about the proposed flight, or else says why there's none.

@@ -205,19 +205,46 @@ test "a refusal quotes no more than 200 bytes of the request" {
   expect refusal.error == :bad_request and refusal.detail.size <= 200
 }
 
-test "a datagram isn't a request unless it has one integer id, and any token is text" {
-  datagram = each(`{"id":"1"}`, `{"id":1.5}`, `{"id":1,"id":2}`, `{"id":1,"token":5}`)
+test "a datagram isn't a request unless it has one integer id, and one token at most" {
+  datagram = each(
+    `{"id":"1"}`,
+    `{"id":1.5}`,
+    `{"id":1,"id":2}`,
+    `{"id":1,"token":0,"token":"a"}`,
+    `{"id":1,"token":"a","\u0074oken":null}`,
+  )
   expect read_header(datagram) is none
 }
 
-test "an id has 64 signed bits, and a datagram is UTF-8 with no byte-order mark" {
+test "an id has 64 signed bits, and a datagram is UTF-8" {
   expect read_header(`{"id":9223372036854775807}`)?.id == Int.max_value()
   expect read_header(`{"id":9223372036854775808}`) is none
-  expect read_header(concat([[0xef, 0xbb, 0xbf], `{"id":1}`])) is none
   expect read_header(concat([`{"id":1,"flight":"`, [0xe9], `"}`])) is none
 }
 
+test "a token may be any JSON, but only text counts" {
+  for value in [
+    "5",
+    "1e999",
+    `{"a":1,"a":2}`,
+    `["\ud800"]`,
+    "[".repeat(30_000) + "]".repeat(30_000),
+  ] {
+    expect read_header("\{\"id\":1,\"token\":{value}}") == Header { id: 1 }
+  }
+
+  expect read_header(`{"id":1,"token": "a\/\u0062" }`) == Header { id: 1, token: "a/b" }
+  expect read_header(`{"id":1,"token":[1,]}`) is none
+}
+
 const mark: List<u8> = [0xef, 0xbb, 0xbf]
+
+test "just one byte-order mark is skipped, and only at the very start" {
+  expect read_header(concat([mark, `{"id":1}`])) == Header { id: 1 }
+  expect read_header(concat([mark, mark, `{"id":1}`])) is none
+  expect read_header(concat([" ", mark, `{"id":1}`])) is none
+  expect read_header(mark) is none
+}
 
 test "any object with an id is a request, unless it gives the id or the token twice" (
   id: Int,
