@@ -1,20 +1,7 @@
 # Notes
 
 ## Open questions about the spec
-1. **Who keeps the current plan?** The spec has only questions, and no way to change the plan. So
-   the plan is a file that the airport's own system writes, and a check reserves nothing. Two
-   planners can both be told that one stand is free until either's choice reaches that file.
-2. **Which times are "nearest"?** The whole stay moves and keeps its length, on the proposed stand.
-   A shorter turnaround, or a hold on the stand until the lane is clear, isn't suggested.
-3. **What is a swap?** Two flights trade stands, and neither's times change. Moving one flight to
-   an empty stand isn't a swap, and isn't suggested.
-4. **Does a pushback block arrivals?** The spec speaks of lanes for backing out, so only two
-   pushbacks conflict. An aircraft that taxis in along the lane doesn't.
-5. **Who may ask?** The spec has no sign-in. Anyone who can reach the port can learn the plan, and
-   a screen that asks without a pause slows the others, since nobody has a quota.
-6. **Should a combined stand's rules reach its smaller stands?** They don't. If an aircraft on 11
-   closes 10, a flight still fits on 10R, and a lane that lists only 10 isn't checked for 10L or
-   10R. So a plan has to name the smaller stands. The alternative could close a half that's clear.
+None.
 
 ## Rules that must always hold
 1. An aircraft on a combined stand blocks both of its smaller stands for its whole stay and the
@@ -30,6 +17,15 @@
    it sent.
 
 ## Other rules
+- The airport's own system keeps the plan, and a check reserves nothing. Two planners can both be
+  told that one stand is free until either's choice reaches the plan's file.
+- `earlier` and `later` keep the stay's length. A shorter turnaround, or a hold on the stand until
+  the lane is clear, isn't suggested.
+- A swap is a trade between two flights, and neither's times change. Moving one flight to an empty
+  stand isn't suggested.
+- Only two pushbacks conflict on a lane. An aircraft that taxis in along it doesn't.
+- There's no sign-in and no quota. Anyone who can reach the port can learn the plan, and a screen
+  that asks without a pause slows the others.
 - An aircraft of any size on a combined stand counts as being on each of its smaller stands, so it
   takes on their lanes and their neighbor limits, in both directions. It doesn't work the other way
   round. Size and arrival routes are each stand's own.

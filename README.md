@@ -8,7 +8,7 @@ that would help. A check changes nothing and reserves nothing.
     stet build
     tmp/main --listen 127.0.0.1:9000 --plan example/plan.json
 
-There's no sign-in, so listen only where the planners' screens are.
+There's no sign-in and no quota, so listen only on the planners' own network.
 
 ## Asking
 A request is one JSON object in one datagram, and so is its reply. If no reply comes, ask again.
@@ -77,6 +77,11 @@ why and answers from the last good one, with `stale_plan` set.
 | `flights` | Each has its own `name`, so add the date to a daily one, as in `BA85/07JAN`. Its `arrival_route` may also be `no_passengers`, which suits any stand. |
 
 A name is 1 to 32 letters, digits or any of `- _ . / :`, and case matters.
+
+**Name the smaller stands in limits and lanes.** One that names only a combined stand doesn't reach
+its smaller stands, since one of them may really be clear. If a limit closes only 10, a flight still
+fits on 10R, and a lane that lists only 10 isn't checked for 10L or 10R. One that names a smaller
+stand does reach the combined stand.
 
 A plan is invalid if one `combines` list, or one lane's `stands`, names a stand more than once. The
 reason names the combined stand or the lane, and the repeated stand. A list may have one stand or

@@ -1,5 +1,6 @@
 import random
 import ./airport { Stand, Timing }
+import ./plan_file
 import ./sample { request }
 
 fn reply_to(datagram: Str) -> Text {
@@ -93,6 +94,18 @@ test "two flights can't back into one lane at once" {
 
 test "a combined stand uses its parts' lanes, and each broken rule is listed" {
   expect ask("BA85", "11", "09:00", "10:00").summary() == "neighbor EK29, pushback_lane EK29"
+}
+
+test "a limit or lane that names only a combined stand doesn't reach its smaller stands" {
+  plan = plan_file.parse(
+    sample.plan_json
+      .replace(`"neighbor": "12"`, `"neighbor": "10"`)
+      .replace(`["10L", "10R", "11"]`, `["10", "11"]`)
+  )
+  (stand, expected) = each(("10", "neighbor BA85, pushback_lane BA85"), ("10L", ""), ("10R", ""))
+  reply =
+    respond(plan, stale_plan: false, Header { id: 1 }, request("AF12", stand, "13:00", "14:00"))
+  expect json.decode_strict<Answer>(reply).summary() == expected
 }
 
 test "a flight isn't in its own way" { expect ask("BA85", "11", "12:30", "14:30").summary() == "" }
