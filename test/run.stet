@@ -75,6 +75,12 @@ fn main() {
     if not ask(port, "S0", 0, 240, size: 65_507).at("fits").bool() { panic("F0 should fit") }
   })
 
+  timed("the largest datagram, with a byte-order mark and the deepest token", () => {
+    token = "[".repeat(32_743) + "]".repeat(32_743)
+    reply = exchange(port, "\u{feff}\{\"id\":10,\"token\":{token}}")
+    if reply.at("error").text() != "token_needed" { panic("a list isn't a token") }
+  })
+
   timed("50 screens at once", () => {
     _ = tasks.map_index(50, _ => {
       reply = ask(port, "S0", 150, 390)
