@@ -15,14 +15,20 @@ None.
 7. No answer ever comes from a plan that names a stand twice in one `combines` list or one lane.
 8. A sender without its own token never gets more than a `token_needed` reply, no larger than what
    it sent.
+9. Every option passes all the checks, and never arrives earlier, stays for less time or departs
+   later than I allowed.
+10. No stand that would do is missed: it's listed or counted. No stay that would do there departs
+    before its option, or departs with it and arrives sooner.
+11. When I give `now`, no suggestion changes a parked aircraft's stand or arrival, or has any other
+    aircraft arrive before `now`.
 
 ## Other rules
 - The airport's own system keeps the plan, and a check reserves nothing. Two planners can both be
   told that one stand is free until either's choice reaches the plan's file.
-- `earlier` and `later` keep the stay's length. A shorter turnaround, or a hold on the stand until
-  the lane is clear, isn't suggested.
-- A swap is a trade between two flights, and neither's times change. Moving one flight to an empty
-  stand isn't suggested.
+- `earlier` and `later` keep the stay's length. Only an option holds an aircraft on its stand until
+  the lane is clear. A shorter turnaround is never suggested.
+- A swap is a trade between two flights, and neither's times change. Only an option moves one flight
+  to an empty stand.
 - Only two pushbacks conflict on a lane. An aircraft that taxis in along it doesn't.
 - There's no sign-in and no quota. Anyone who can reach the port can learn the plan, and a screen
   that asks without a pause slows the others.
@@ -39,10 +45,10 @@ None.
   would get. One that gives the flight its proposed stand is first, and the rest follow the plan's
   order of stands. Of two for one stand, the one that hands over the proposed stand is first.
   Conflicts follow the plan's order of flights.
-- The server doesn't look at the clock, so an earlier time may be in the past, and a swap may move
-  an aircraft that has already parked.
-- Times count to the millisecond, and anything finer is dropped. The buffer and the pushback may
-  each be from 0 to 1,440 minutes.
+- The server doesn't look at the clock. So unless a request gives `now`, a suggested time may be in
+  the past, and a suggestion may move an aircraft that has already parked.
+- Times count to the millisecond, `now` included, and anything finer is dropped. The buffer and the
+  pushback may each be from 0 to 1,440 minutes.
 - An unknown field in a request or the plan is refused, as is a name that isn't a stand's.
 - A request without a valid token is ignored if it's shorter than the `token_needed` reply would be.
   A whole request never is. A byte-order mark counts toward its size.
