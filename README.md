@@ -45,6 +45,7 @@ print(json.dumps(send(request)))
 | `flight`, `stand` | The proposal. It takes the place of that flight's entry in the plan. |
 | `arrival`, `departure` | RFC 3339 times, in any zone. Replies use UTC. |
 | `size`, `arrival_route` | Needed for a flight that isn't in the plan. Otherwise they override the plan's. |
+| `now` | Optional. A time, written like `arrival`. Suggestions that it's [too late](#starting-from-now) for are left out. |
 
 | In a reply | |
 |-|-|
@@ -61,6 +62,16 @@ One byte-order mark at the very start of a datagram is skipped. These datagrams 
 - one that gives `id` or `token` twice
 - one without its sender's token that's smaller than the `token_needed` reply would be. A whole
   request never is.
+
+## Starting from now
+The server never looks at its own clock. If a request gives `now`, a flight has parked if its
+arrival is before then. One that arrives exactly at `now` hasn't. For the flight that's asked about,
+the request's arrival counts, and it's taken to be on the proposed stand. For the others, the plan's
+arrival counts. **This is all that the server knows of where aircraft are.**
+
+- No swap moves a flight that has parked.
+- `earlier` is left out if it would arrive before `now`.
+- If the flight that's asked about has parked, `earlier` and `later` are both left out.
 
 ## The plan
 [example/plan.json](example/plan.json) shows the format. To update the plan, rename a new file over

@@ -69,6 +69,20 @@ pub data Flight { name: Name, size: SizeCode, route: Route, stand: Frozen<Stand>
 
 pub fn Flight.on(self, stand: Frozen<Stand>) -> Flight { Flight { ..self, stand } }
 
+// One that arrives exactly at `now` hasn't parked. With no `now`, nothing is known to have.
+pub fn Flight.has_parked(self, now: Instant?) -> Bool { now is some(at) and @stay.arrival < at }
+
+// Whether it isn't too late to turn this flight into `suggested`. A parked aircraft keeps its stand
+// and its arrival, and no other arrives before `now`.
+pub spec fn Flight.can_become(self, suggested: Flight, now: Instant?) -> Bool {
+  at = now else return true
+  if @stay.arrival < at {
+    suggested.stand.name == @stand.name and suggested.stay.arrival == @stay.arrival
+  } else {
+    suggested.stay.arrival >= at
+  }
+}
+
 pub const max_gap_minutes = 24 * 60
 
 // A time that has to pass between two events, in milliseconds.

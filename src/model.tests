@@ -94,19 +94,24 @@ fn Airport.conflicts(self, visit: Visit) -> List<Text> {
   found + @flights.flat_map(other => @rules_broken(visit, other).map(rule => "{rule} {other.name}"))
 }
 
+fn Visit.arrives_before(self, now: Moment?) -> Bool { now is some(at) and @arrival < at }
+
 // Every stay is within an hour of every other.
-fn Airport.nearest(self, visit: Visit, step: Duration) -> (Moment, Moment)? {
+fn Airport.nearest(self, visit: Visit, step: Duration, now: Moment?) -> (Moment, Moment)? {
+  if visit.arrives_before(now) { return none }
   for count in 1..60 {
     arrival = visit.arrival + step * count
     departure = visit.departure + step * count
-    if @conflicts(Visit { ..visit, arrival, departure }).is_empty() { return (arrival, departure) }
+    moved = Visit { ..visit, arrival, departure }
+    if moved.arrives_before(now) { return none }
+    if @conflicts(moved).is_empty() { return (arrival, departure) }
   }
 
   none
 }
 
 // Makes each trade in a copy of the plan, and asks about both flights again.
-fn Airport.swaps(self, visit: Visit) -> List<Swap> {
+fn Airport.swaps(self, visit: Visit, now: Moment?) -> List<Swap> {
   old_stand = @flights.first_where(flight => flight.name == visit.name)?.stand else visit.stand
   var found = List<Swap>()
   for other in @flights {
@@ -117,6 +122,8 @@ fn Airport.swaps(self, visit: Visit) -> List<Swap> {
     }
 
     for (ours, theirs) in trades {
+      if visit.arrives_before(now) and ours != visit.stand { continue }
+      if other.arrives_before(now) and theirs != other.stand { continue }
       moved: List<Visit> = [Visit { ..visit, stand: ours }, Visit { ..other, stand: theirs }]
       if @rules_broken(moved[0], other).is_empty() { continue }
       rest = @flights.filter(flight => flight.name != visit.name and flight.name != other.name)
@@ -206,22 +213,27 @@ data Conflict is Json { rule: Text, flight: Text = "" }
 data Times is Json { arrival: Moment, departure: Moment }
 data Swap is Json { stand: Text, other_flight: Text, other_stand: Text }
 
-fn ask(airport: Airport, visit: Visit) -> Reply {
-  request = json.encode(visit).replace(`"name"`, `"id":1,"flight"`)
+// The members of a request that don't describe its flight.
+data Extras is Json { id: Int = 1, now: Moment? = none }
+
+fn ask(airport: Airport, visit: Visit, extras: Extras) -> Reply {
+  request =
+    json.encode(extras).trim_suffix("}") + json.encode(visit).replace(`{"name"`, `,"flight"`)
   plan = plan_file.parse(json.encode(airport))
   json.decode<Reply>(protocol.respond(plan, stale_plan: false, protocol.Header { id: 1 }, request))
 }
 
-fn ask_and_compare(airport: Airport, visit: Visit) -> Reply {
-  reply = ask(airport, visit)
+fn ask_and_compare(airport: Airport, visit: Visit, extras: Extras = Extras {}) -> Reply {
+  reply = ask(airport, visit, extras)
+  now = extras.now
   conflicts = airport.conflicts(visit)
   expect reply.fits == conflicts.is_empty()
   expect reply.conflicts.map(conflict => "{conflict.rule} {conflict.flight}") == conflicts
   if reply.fits { return reply }
 
-  expect reply.earlier.map(it => (it.arrival, it.departure)) == airport.nearest(visit, -1m)
-  expect reply.later.map(it => (it.arrival, it.departure)) == airport.nearest(visit, 1m)
-  expect reply.swaps == airport.swaps(visit)
+  expect reply.earlier.map(it => (it.arrival, it.departure)) == airport.nearest(visit, -1m, now)
+  expect reply.later.map(it => (it.arrival, it.departure)) == airport.nearest(visit, 1m, now)
+  expect reply.swaps == airport.swaps(visit, now)
   reply
 }
 
@@ -265,4 +277,22 @@ test "replies with several swaps match the model's, in order" {
   }
 
   expect with_several >= 50
+}
+
+test "replies to a request with `now` match the model's" {
+  var seen = Map<Text, Int>()
+  for seed in 0..2_000 {
+    var rng = random.new(u64(seed))
+    airport = random_airport(edit rng)
+    visit = random_visit(edit rng, "F0")
+    now = visit.arrival + 1m * (rng.below(10) - 6)
+    reply = ask_and_compare(airport, visit, Extras { now })
+    timeless = ask(airport, visit, Extras {})
+    state = if visit.arrives_before(now) { "parked" } else { "due" }
+    if reply.earlier != timeless.earlier { seen.increment("{state}, lost earlier") }
+    if reply.swaps != timeless.swaps { seen.increment("{state}, lost a swap") }
+    if not reply.swaps.is_empty() { seen.increment("{state}, kept a swap") }
+  }
+
+  expect seen.size == 6 and seen.all((_, count) => count >= 10)
 }

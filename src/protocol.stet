@@ -28,7 +28,11 @@ data Request is Json {
   departure: time.Timestamp,
   size: SizeCode?,
   arrival_route: Route?,
+  now: time.Timestamp?,
 }
+
+// What a request asks, once its names have been looked up in the plan.
+data Question { flight: Flight, now: Instant? = none }
 
 // Only a flight that doesn't fit gets suggestions.
 data Answer is Json {
@@ -75,8 +79,8 @@ pub fn read_header(datagram: [u8]) -> Header? {
 
 pub fn respond(plan: Plan, stale_plan: Bool, header: Header, datagram: [u8]) -> Text {
   // **Replies.** The text is the answer about the proposed flight, or else says why there's none.
-  claim if proposed_flight(plan, datagram) returns flight {
-    json.spells(result, answer(plan, stale_plan, header.id, flight))
+  claim if read_question(plan, datagram) returns question {
+    json.spells(result, answer(plan, stale_plan, header.id, question))
   } else {
     any refusal: ErrorReply {
       json.spells(result, refusal)
@@ -85,7 +89,7 @@ pub fn respond(plan: Plan, stale_plan: Bool, header: Header, datagram: [u8]) -> 
     }
   }
 
-  flight = proposed_flight(plan, datagram) catch refusal {
+  question = read_question(plan, datagram) catch refusal {
     detail = refusal.detail.first_bytes(max_detail_size)
     return json.encode(ErrorReply {
       reply_to: header.id,
@@ -95,7 +99,7 @@ pub fn respond(plan: Plan, stale_plan: Bool, header: Header, datagram: [u8]) -> 
     })
   }
 
-  json.encode(answer(plan, stale_plan, header.id, flight))
+  json.encode(answer(plan, stale_plan, header.id, question))
 }
 
 spec fn shows_time(shown: time.Timestamp?, at: Instant) -> Bool {
@@ -155,17 +159,17 @@ spec fn shows_swaps(reply: Answer, found: [Swap]) -> Bool {
     and every at, entry in reply.swaps { shows_swap(entry, found[at]) }
 }
 
-fn answer(plan: Plan, stale_plan: Bool, reply_to: Int, flight: Flight) -> Answer {
+fn answer(plan: Plan, stale_plan: Bool, reply_to: Int, question: Question) -> Answer {
   claim result.reply_to == reply_to and result.stale_plan == stale_plan
-  claim result.fits == conflicts.passes(plan, flight)
+  claim result.fits == conflicts.passes(plan, question.flight)
 
   // **Answers.** The conflicts, times and swaps are the very ones that their searches are proved to
   // find, in the same order.
-  claim shows_conflicts(result, conflicts.find(plan, flight))
+  claim shows_conflicts(result, conflicts.find(plan, question.flight))
   claim if not result.fits {
-    shows_stay(result.earlier, times.nearest(plan, flight, :earlier))
-      and shows_stay(result.later, times.nearest(plan, flight, :later))
-      and shows_swaps(result, swaps.find(plan, flight))
+    shows_stay(result.earlier, times.nearest(plan, question.flight, :earlier, question.now))
+      and shows_stay(result.later, times.nearest(plan, question.flight, :later, question.now))
+      and shows_swaps(result, swaps.find(plan, question.flight, question.now))
   }
 
   claim if result.fits {
@@ -175,19 +179,20 @@ fn answer(plan: Plan, stale_plan: Bool, reply_to: Int, flight: Flight) -> Answer
       and result.swaps_left_out is none
   }
 
+  Question { flight, now } = question
   found = conflicts.find(plan, flight)
   if found.is_empty() {
     return Answer { reply_to, stale_plan, fits: true, conflicts: [] }
   }
 
-  trades = swaps.find(plan, flight)
+  trades = swaps.find(plan, flight, now)
   Answer {
     reply_to,
     stale_plan,
     fits: false,
     conflicts: found.first_items(max_conflicts_listed).map(conflict => conflict_entry(conflict)),
-    earlier: times.nearest(plan, flight, :earlier).map(stay => stay_entry(stay)),
-    later: times.nearest(plan, flight, :later).map(stay => stay_entry(stay)),
+    earlier: times.nearest(plan, flight, :earlier, now).map(stay => stay_entry(stay)),
+    later: times.nearest(plan, flight, :later, now).map(stay => stay_entry(stay)),
     swaps: trades.first_items(max_swaps_listed).map(swap => swap_entry(swap)),
     conflicts_left_out: excess(found.size, max_conflicts_listed),
     swaps_left_out: excess(trades.size, max_swaps_listed),
@@ -221,11 +226,16 @@ spec fn is_proposed(flight: Flight, request: Request, plan: Plan) -> Bool {
       }))
 }
 
-fn proposed_flight(plan: Plan, datagram: [u8]) -> Flight fails Refusal {
+spec fn is_asked(question: Question, request: Request, plan: Plan) -> Bool {
+  is_proposed(question.flight, request, plan)
+    and if question.now is some(now) { shows_time(request.now, now) } else { request.now is none }
+}
+
+fn read_question(plan: Plan, datagram: [u8]) -> Question fails Refusal {
   // **Requests.** Each that can be checked is, and the flight that's checked is the one asked
   // about.
   claim if json.decode_strict<Request>(datagram) returns request {
-    succeeds == can_be_checked(request, plan) and if succeeds { is_proposed(result, request, plan) }
+    succeeds == can_be_checked(request, plan) and if succeeds { is_asked(result, request, plan) }
   } else {
     fails
   }
@@ -248,7 +258,10 @@ fn proposed_flight(plan: Plan, datagram: [u8]) -> Flight fails Refusal {
     fail Refusal { problem: :unknown_flight, detail }
   }
 
-  Flight { name: request.flight, size, route, stand, stay }
+  Question {
+    flight: Flight { name: request.flight, size, route, stand, stay },
+    now: request.now.map(now => Instant(now.moment().ms())),
+  }
 }
 
 fn conflict_entry(conflict: Conflict) -> ConflictEntry {

@@ -187,6 +187,51 @@ test "no swap is suggested after which the two flights would be in each other's 
     .is_empty()
 }
 
+fn late_af12(more: Str = "") -> Text { request("AF12", "10L", "07:00", "08:30", more) }
+
+fn now_is(clock: Str) -> Text { ",\"now\":\"{sample.timestamp(clock)}\"" }
+
+test "a reply is unchanged if `now` is null, or nothing has parked by then" {
+  expect reply_to(late_af12(each(`,"now":null`, now_is("06:00")))) == reply_to(late_af12())
+}
+
+test "suggestions drop out as time passes, and the conflict stays" {
+  (now, expected) = each(
+    ("06:15", "06:15-07:45 or 10:15-11:45"),
+    ("06:16", "none or 10:15-11:45"),
+    ("07:00", "none or 10:15-11:45"),
+    ("07:01", "none or none"),
+  )
+  reply = ask("AF12", "10L", "07:00", "08:30", now_is(now))
+  expect reply.times() == expected
+  expect reply.trades().is_empty() and reply.summary() == "overlapping_stand EK29"
+}
+
+test "`now` counts to the millisecond, in any zone" {
+  // KL07 arrives at 06:00 UTC.
+  expect reply_to(late_af12(`,"now":"2027-01-07T07:00:00.0009+01:00"`)).contains("KL07")
+  expect not reply_to(late_af12(`,"now":"2027-01-07T07:00:00.001+01:00"`)).contains("KL07")
+}
+
+test "a parked flight can keep its stand by a swap, until the other flight has parked too" {
+  reply = ask("KL07", "10L", "06:00", "07:40", now_is("06:10"))
+  expect reply.times() == "none or none" and reply.trades() == ["10L, and AF12 to 14"]
+  expect ask("KL07", "10L", "06:00", "07:40", now_is("06:31")).trades().is_empty()
+}
+
+test "a `now` that isn't a time is refused" {
+  value = each(
+    `"06:00"`,
+    `""`,
+    "0",
+    "false",
+    `"2027-01-07T06:00:00"`,
+    `"0000-01-01T00:00:00+01:00"`,
+    `"9999-12-31T23:59:59-01:00"`,
+  )
+  expect problem_with(late_af12(",\"now\":{value}")) == :bad_request
+}
+
 test "a request can change the aircraft, or describe a flight that isn't in the plan" {
   expect ask("AF12", "14", "20:00", "21:00", `,"size":"D"`).summary() == "too_large"
   expect ask("ZZ1", "12", "20:00", "21:00", `,"size":"D","arrival_route":"domestic"`).fits
@@ -321,7 +366,7 @@ test "the largest answer fits in a datagram, and says how much it left out" {
   plan = Plan { timing: Timing { buffer: 0, pushback: 0 }, stands, flights }
 
   proposed = Flight { ..flight.on(combined), stay: Stay { arrival: 1, departure: 3_001 } }
-  reply = answer(plan, stale_plan: false, Int.min_value(), proposed)
+  reply = answer(plan, stale_plan: false, Int.min_value(), Question { flight: proposed })
   expect reply.conflicts.size == 200 and reply.conflicts_left_out == 100
   expect reply.swaps.size == 100 and reply.swaps_left_out == 200
   expect reply.conflicts.filter_map(it => it.flight) == parts[..200].map(it => it.name)

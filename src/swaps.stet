@@ -1,5 +1,5 @@
 // Finds the flights that could trade stands with the proposed one. Nobody's times change.
-import ./airport { Flight, Plan }
+import ./airport { Flight, Instant, Plan }
 import ./conflicts
 
 // Both flights, each on the stand that it would move to.
@@ -71,7 +71,11 @@ spec fn is_in_order(swaps: [Swap], plan: Plan, flight: Flight) -> Bool {
   }
 }
 
-pub fn find(plan: Plan, flight: Flight) -> List<Swap> {
+spec fn is_in_time(swap: Swap, flight: Flight, other: Flight, now: Instant?) -> Bool {
+  flight.can_become(swap.flight, now) and other.can_become(swap.other, now)
+}
+
+pub fn find(plan: Plan, flight: Flight, now: Instant?) -> List<Swap> {
   // **Swaps.** Once a suggested swap is made, both flights pass every check.
   claim every swap in result {
     every after: Plan {
@@ -92,12 +96,21 @@ pub fn find(plan: Plan, flight: Flight) -> List<Swap> {
     }
   }
 
-  // **No swap is missed.** Each trade after which both flights would pass is suggested.
+  // **Parked aircraft.** No swap moves one.
+  claim every swap in result {
+    every other in plan.flights {
+      if moves_only_stands(swap, flight, other) { is_in_time(swap, flight, other, now) }
+    }
+  }
+
+  // **No swap is missed.** Each trade after which both flights would pass is suggested, unless it's
+  // too late.
   claim every other in plan.flights {
     every swap: Swap {
       every after: Plan {
         if plan.is_consistent()
             and is_trade(swap, plan, flight, other)
+            and is_in_time(swap, flight, other, now)
             and is_outcome(after, plan, swap)
             and is_whole(after, plan, swap)
             and conflicts.passes(after, swap.flight)
@@ -111,26 +124,35 @@ pub fn find(plan: Plan, flight: Flight) -> List<Swap> {
   // They're in order, and none is offered twice.
   claim if plan.is_consistent() { is_in_order(result, plan, flight) }
 
-  candidates(plan, flight)
-    .filter(swap => { conflicts.pass_together(plan, swap.flight, swap.other) })
+  candidates(plan, flight).filter(swap => {
+    not moves_parked(swap, flight, now) and conflicts.pass_together(plan, swap.flight, swap.other)
+  })
+}
+
+// The other flight has to move, since it's in the way. The proposed one may keep its stand.
+fn moves_parked(swap: Swap, flight: Flight, now: Instant?) -> Bool {
+  swap.other.has_parked(now)
+    or (flight.has_parked(now) and swap.flight.stand.name != flight.stand.name)
 }
 
 // **Planned stands.** Whichever stand was proposed, two flights that could simply trade the stands
-// that they have in the plan are told so.
+// that they have in the plan are told so, unless it's too late.
 pub proof fn planned_stands_are_traded(
   plan: Plan,
   flight: Flight,
   planned: Flight,
   other: Flight,
   swap: Swap,
+  now: Instant?,
 ) {
   require plan.is_consistent(), plan.stands.get(flight.stand.name) == flight.stand
   require plan.flight(flight.name) == planned, plan.flights.has(other)
   require swap == Swap { flight: flight.on(other.stand), other: other.on(planned.stand) }
   require conflicts.clash_at_all(plan.timing, swap.flight, other)
   require conflicts.pass_together(plan, swap.flight, swap.other)
+  require is_in_time(swap, flight, other, now)
 
-  claim find(plan, flight).has(swap)
+  claim find(plan, flight, now).has(swap)
 
   prove candidates(plan, flight).has(swap)
 }

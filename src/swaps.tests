@@ -24,7 +24,7 @@ test "the swap for the proposed stand is first, and the rest follow the plan's o
   plan = Plan { timing: Timing { buffer: 0, pushback: 0 }, stands, flights }
   expect plan.stands.keys() == ["D", "A", "B", "C"]
 
-  found = find(plan, parked("late", "C", 0, 50))
+  found = find(plan, parked("late", "C", 0, 50), now: none)
   expect found.map(swap => "{swap.flight.stand.name}, {swap.other.name} to {swap.other.stand.name}")
     == ["C, on_c to A", "D, on_d to C", "D, on_d to A", "B, on_b to C", "B, on_b to A"]
 }

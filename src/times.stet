@@ -10,20 +10,27 @@ spec fn distance(direction: Direction, from: Stay, to: Stay) -> Int {
   if direction is :later { to.arrival - from.arrival } else { from.arrival - to.arrival }
 }
 
-spec fn is_workable(plan: Plan, flight: Flight, direction: Direction, stay: Stay) -> Bool {
+spec fn is_workable(
+  plan: Plan,
+  flight: Flight,
+  direction: Direction,
+  now: Instant?,
+  stay: Stay,
+) -> Bool {
   stay.departure - stay.arrival == flight.stay.departure - flight.stay.arrival
     and distance(direction, flight.stay, stay) >= 0
     and conflicts.passes(plan, Flight { ..flight, stay })
+    and flight.can_become(Flight { ..flight, stay }, now)
 }
 
-// Returns none if no time would do, as when the stand is too small.
-pub fn nearest(plan: Plan, flight: Flight, direction: Direction) -> Stay? {
+// Returns none if no time would do, as when the stand is too small or it's too late.
+pub fn nearest(plan: Plan, flight: Flight, direction: Direction, now: Instant?) -> Stay? {
   // **Times.** A suggested time passes every check.
-  claim if result is some(stay) { is_workable(plan, flight, direction, stay) }
+  claim if result is some(stay) { is_workable(plan, flight, direction, now, stay) }
 
   // If any time does, then one is suggested, and it's at least as near.
   claim every stay: Stay {
-    if is_workable(plan, flight, direction, stay) {
+    if is_workable(plan, flight, direction, now, stay) {
       result is some(best)
         and distance(direction, flight.stay, best) <= distance(direction, flight.stay, stay)
     }
@@ -33,13 +40,19 @@ pub fn nearest(plan: Plan, flight: Flight, direction: Direction) -> Stay? {
   blocked = conflicts.blocked_shifts(plan, flight).map(range => facing(direction, range))
   free = first_free(blocked)
   prove every stay: Stay {
-    if is_workable(plan, flight, direction, stay) { free <= distance(direction, flight.stay, stay) }
+    if is_workable(plan, flight, direction, now, stay) {
+      free <= distance(direction, flight.stay, stay)
+    }
   }
 
   shift = if direction is :later { free } else { -free }
   arrival = try Instant.of(flight.stay.arrival + shift)
   departure = try Instant.of(flight.stay.departure + shift)
-  Stay { arrival, departure }
+  stay = Stay { arrival, departure }
+
+  // An arrival can't be moved out of the past, or into it.
+  is_past = flight.has_parked(now) or Flight { ..flight, stay }.has_parked(now)
+  if shift != 0 and is_past { none } else { stay }
 }
 
 // Measures a range of shifts in this direction, so that one search serves both.
