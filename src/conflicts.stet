@@ -1,6 +1,6 @@
 // The checks that decide whether a flight can use a stand.
 import time
-import ./airport { Flight, Name, NeighborLimit, Plan, Stand, Stay, Timing }
+import ./airport { Flight, Gap, Instant, Name, NeighborLimit, Plan, Stand, Stay, Timing }
 
 // The ways in which two flights can be in each other's way.
 pub type Clash = same_stand | overlapping_stand | neighbor | pushback_lane
@@ -146,6 +146,52 @@ pub fn blocked_shifts(plan: Plan, flight: Flight) -> List<Blocked> {
   }
 
   ranges
+}
+
+// The plan with only those flights that this one could clash with, if it left up to `max_delay`
+// late.
+pub fn within_reach(plan: Plan, flight: Flight, max_delay: Gap) -> Plan {
+  claim every stay: Stay {
+    if stay.arrival >= flight.stay.arrival
+        and 0 <= stay.departure - flight.stay.departure <= max_delay {
+      passes(result, Flight { ..flight, stay }) == passes(plan, Flight { ..flight, stay })
+    }
+  }
+
+  flights = plan.flights.filter(other => {
+    Clash.all.any(kind => {
+      ours = held_during(plan.timing, kind, flight.stay)
+      theirs = held_during(plan.timing, kind, other.stay)
+      ours.start < theirs.end
+        and theirs.start < ours.end + max_delay
+        and clash_in_space(kind, flight, other)
+    })
+  })
+
+  Plan { ..plan, flights }
+}
+
+// How early a flight that passes could arrive, from `from` on, with the same departure.
+pub fn earliest_arrival(plan: Plan, flight: Flight, from: Instant) -> Instant {
+  claim from <= result <= max(from, flight.stay.arrival)
+  claim every stay: Stay {
+    if passes(plan, flight) and stay.departure == flight.stay.departure and stay.arrival >= from {
+      passes(plan, Flight { ..flight, stay }) == (stay.arrival >= result)
+    }
+  }
+
+  var earliest = from
+  for other in plan.flights {
+    for kind in Clash.all {
+      if kind is :pushback_lane { continue }  // An arrival doesn't hold a lane.
+      end = held_during(plan.timing, kind, other.stay).end
+      if earliest < end <= flight.stay.arrival and clash_in_space(kind, flight, other) {
+        earliest = end
+      }
+    }
+  }
+
+  earliest
 }
 
 // ## What the checks guarantee
