@@ -3,7 +3,8 @@
 A UDP server that says whether a flight can use a parking stand. It checks the current plan for
 aircraft size, overlapping stands, limits on neighbors, shared pushback lanes and the route to
 passport control. It answers with the conflicts, the nearest workable times, and the single swaps
-that would help. A check changes nothing and reserves nothing.
+that would help. It can also search every stand for where the flight could go. A check changes
+nothing and reserves nothing.
 
     stet build
     tmp/main --listen 127.0.0.1:9000 --plan example/plan.json
@@ -45,14 +46,18 @@ print(json.dumps(send(request)))
 | `flight`, `stand` | The proposal. It takes the place of that flight's entry in the plan. |
 | `arrival`, `departure` | RFC 3339 times, in any zone. Replies use UTC. |
 | `size`, `arrival_route` | Needed for a flight that isn't in the plan. Otherwise they override the plan's. |
+| `max_delay_minutes` | Optional. A whole number from 0 to 1440, which asks for a [search](#searching-every-stand). |
 | `now` | Optional. A time, written like `arrival`. Suggestions that it's [too late](#starting-from-now) for are left out. |
+
+An optional field that's `null` counts as left out.
 
 | In a reply | |
 |-|-|
 | `conflicts` | Each `rule` is `too_large`, `no_arrival_route`, `same_stand`, `overlapping_stand`, `neighbor` or `pushback_lane`. The last four name the other flight. |
 | `earlier`, `later` | The nearest workable stays of the same length on the proposed stand. They're left out if the flight fits, or if no time would do. |
 | `swaps` | The flight goes to `stand`, and `other_flight` goes to `other_stand`, which is either the proposed stand or the one that the flight had in the plan. If either would do, both are listed. |
-| `conflicts_left_out`, `swaps_left_out` | Counts, given only if there were over 200 conflicts or 100 swaps. |
+| `options` | What a search found, whether or not the flight fits. It's given even if it's empty, but only for a search. |
+| `conflicts_left_out`, `swaps_left_out`, `options_left_out` | Counts, given only if there were over 200 conflicts, 100 swaps or 20 options. |
 | `stale_plan` | True if the plan's file has changed, and this reply is still from the old plan. **Show it to the planner.** |
 | `error` | In place of an answer: `token_needed` with a `token`, or `bad_request`, `unknown_flight` or `unknown_stand` with a `detail`. |
 
@@ -63,6 +68,29 @@ One byte-order mark at the very start of a datagram is skipped. These datagrams 
 - one without its sender's token that's smaller than the `token_needed` reply would be. A whole
   request never is.
 
+## Searching every stand
+This asks where AF12 could go, if it may leave up to 55 minutes later still:
+
+```python
+request["max_delay_minutes"] = 55
+print(json.dumps(send(request)["options"]))
+```
+```json
+[{"stand": "11", "arrival": "2027-01-07T07:00:00Z", "departure": "2027-01-07T08:30:00Z"},
+ {"stand": "14", "arrival": "2027-01-07T07:55:00Z", "departure": "2027-01-07T09:25:00Z"}]
+```
+
+A stay on a stand will do if:
+- It passes every check, with no other flight moved.
+- It arrives no earlier than requested. The aircraft may wait for the stand.
+- It lasts at least as long as requested. The aircraft may be held on the stand until its lane is
+  clear. The hold is part of the stay, and the buffer follows it.
+- It departs at most `max_delay_minutes` after the requested departure.
+
+A stand's one option is the stay that departs earliest and, of those, arrives earliest. The proposed
+stand's option is first, if it has one. The rest go by earliest departure, then earliest arrival,
+then smallest `max_size`, and then the plan's order of stands.
+
 ## Starting from now
 The server never looks at its own clock. If a request gives `now`, a flight has parked if its
 arrival is before then. One that arrives exactly at `now` hasn't. For the flight that's asked about,
@@ -71,7 +99,8 @@ arrival counts. **This is all that the server knows of where aircraft are.**
 
 - No swap moves a flight that has parked.
 - `earlier` is left out if it would arrive before `now`.
-- If the flight that's asked about has parked, `earlier` and `later` are both left out.
+- If the flight that's asked about has parked, `earlier` and `later` are both left out. Its only
+  option, if any, is on the proposed stand with the requested arrival. It may still be held.
 
 ## The plan
 [example/plan.json](example/plan.json) shows the format. To update the plan, rename a new file over

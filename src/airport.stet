@@ -85,7 +85,9 @@ pub spec fn Flight.can_become(self, suggested: Flight, now: Instant?) -> Bool {
 
 pub const max_gap_minutes = 24 * 60
 
-// A time that has to pass between two events, in milliseconds.
+pub type Minutes = Int where 0 <= it <= max_gap_minutes
+
+// The time between two events, in milliseconds.
 pub type Gap = Int where 0 <= it <= max_gap_minutes * 60_000
 
 pub data Timing {

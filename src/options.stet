@@ -1,6 +1,6 @@
 // Finds where a flight could go with no other flight moved, if it may wait for a stand and be held
 // on it.
-import ./airport { Flight, Gap, Instant, Plan, Stay }
+import ./airport { Flight, Gap, Instant, Plan, Stand, Stay }
 import ./conflicts
 import ./times
 
@@ -19,8 +19,66 @@ spec fn is_workable(plan: Plan, flight: Flight, max_delay: Gap, stay: Stay) -> B
   is_allowed(stay, flight.stay, max_delay) and conflicts.passes(plan, Flight { ..flight, stay })
 }
 
+// Whether `option` is the flight on some stand, for a stay that will do.
+spec fn will_do(plan: Plan, flight: Flight, max_delay: Gap, now: Instant?, option: Flight) -> Bool {
+  option == Flight { ..flight, stand: option.stand, stay: option.stay }
+    and is_allowed(option.stay, flight.stay, max_delay)
+    and conflicts.passes(plan, option)
+    and flight.can_become(option, now)
+}
+
+// Each option is the flight, with the stand and the stay that it would have.
+pub fn find(plan: Plan, flight: Flight, max_delay: Gap, now: Instant?) -> List<Flight> {
+  // **Options.** Each is on one of the plan's stands, and will do.
+  claim every option in result {
+    plan.stands.values().has(option.stand) and will_do(plan, flight, max_delay, now, option)
+  }
+
+  // **No stand is missed,** and no stay that would do there is sooner than its option.
+  claim every rival: Flight {
+    if plan.stands.values().has(rival.stand) and will_do(plan, flight, max_delay, now, rival) {
+      any option in result {
+        option.stand == rival.stand and not is_sooner(rival.stay, option.stay)
+      }
+    }
+  }
+
+  found = plan.stands.values().filter_map(stand => option_on(plan, flight, stand, max_delay, now))
+
+  // The sort is stable, so ties follow the plan's order of stands.
+  found.sorted_by(option => {
+    is_elsewhere = option.stand.name != flight.stand.name
+    (is_elsewhere, option.stay.departure, option.stay.arrival, option.stand.max_size.wingspan)
+  })
+}
+
+fn option_on(
+  plan: Plan,
+  flight: Flight,
+  stand: Frozen<Stand>,
+  max_delay: Gap,
+  now: Instant?,
+) -> Flight? {
+  claim if result is some(option) {
+    option.stand == stand and will_do(plan, flight, max_delay, now, option)
+  }
+
+  claim every rival: Flight {
+    if rival.stand == stand and will_do(plan, flight, max_delay, now, rival) {
+      result is some(option) and not is_sooner(rival.stay, option.stay)
+    }
+  }
+
+  if flight.has_parked(now) and stand.name != flight.stand.name { return none }
+  stay = try soonest_stay(plan, flight.on(stand), max_delay)
+
+  // A parked aircraft can't wait. If the soonest stay has to, then so does any that departs later.
+  if flight.has_parked(now) and stay.arrival != flight.stay.arrival { return none }
+  Flight { ..flight, stand, stay }
+}
+
 // The stay on the flight's stand that departs earliest and, of those, arrives earliest.
-pub fn soonest_stay(plan: Plan, flight: Flight, max_delay: Gap) -> Stay? {
+fn soonest_stay(plan: Plan, flight: Flight, max_delay: Gap) -> Stay? {
   claim if result is some(stay) { is_workable(plan, flight, max_delay, stay) }
   claim every stay: Stay {
     if is_workable(plan, flight, max_delay, stay) {

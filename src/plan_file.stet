@@ -1,9 +1,7 @@
 // Reads the plan from its JSON file. README.md describes the format.
 import json { Json }
 import time
-import ./airport { Flight, Name, NeighborLimit, Plan, Route, SizeCode, Stand, Timing }
-
-type Minutes = Int where 0 <= it <= airport.max_gap_minutes
+import ./airport { Flight, Minutes, Name, NeighborLimit, Plan, Route, SizeCode, Stand, Timing }
 
 data PlanFile is Json {
   buffer_minutes: Minutes,

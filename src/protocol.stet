@@ -1,16 +1,18 @@
 // Turns a request into its reply. Each is one JSON object, which README.md describes.
 import json { Json }
 import time
-import ./airport { Flight, Instant, Name, Plan, Route, SizeCode, Stay }
+import ./airport { Flight, Gap, Instant, Minutes, Name, Plan, Route, SizeCode, Stay }
 import ./conflicts { Conflict }
+import ./options
 import ./swaps { Swap }
 import ./times
 
 pub const max_datagram_size = 65_507  // The most that UDP carries over IPv4.
 
-// With the longest names, this many come to about 53 KB.
+// With the longest names, this many come to about 56 KB.
 const max_conflicts_listed = 200
 const max_swaps_listed = 100
+const max_options_listed = 20
 
 // What makes a datagram a request. A reply has no `id`, so two servers can't be set answering each
 // other forever.
@@ -28,13 +30,14 @@ data Request is Json {
   departure: time.Timestamp,
   size: SizeCode?,
   arrival_route: Route?,
+  max_delay_minutes: Minutes?,
   now: time.Timestamp?,
 }
 
 // What a request asks, once its names have been looked up in the plan.
-data Question { flight: Flight, now: Instant? = none }
+data Question { flight: Flight, max_delay: Gap? = none, now: Instant? = none }
 
-// Only a flight that doesn't fit gets suggestions.
+// Only a flight that doesn't fit gets times and swaps, and only a search gets options.
 data Answer is Json {
   reply_to: Int,
   stale_plan: Bool,
@@ -43,12 +46,16 @@ data Answer is Json {
   earlier: StayEntry? = none,
   later: StayEntry? = none,
   swaps: List<SwapEntry> = [],
+  options: List<OptionEntry>? = none,
   conflicts_left_out: Size? = none,
   swaps_left_out: Size? = none,
+  options_left_out: Size? = none,
 }
 
 // The flight would go to `stand`, and `other_flight` would go to `other_stand`.
 data SwapEntry is Json { stand: Name, other_flight: Name, other_stand: Name }
+
+data OptionEntry is Json { stand: Name, arrival: time.Timestamp, departure: time.Timestamp }
 
 data StayEntry is Json { arrival: time.Timestamp, departure: time.Timestamp }
 
@@ -159,12 +166,24 @@ spec fn shows_swaps(reply: Answer, found: [Swap]) -> Bool {
     and every at, entry in reply.swaps { shows_swap(entry, found[at]) }
 }
 
+spec fn shows_option(entry: OptionEntry, option: Flight) -> Bool {
+  entry.stand == option.stand.name
+    and shows_time(entry.arrival, option.stay.arrival)
+    and shows_time(entry.departure, option.stay.departure)
+}
+
+spec fn shows_options(reply: Answer, found: [Flight]) -> Bool {
+  reply.options is some(listed)
+    and accounts_for(found.size, 20, listed.size, reply.options_left_out)
+    and every at, entry in listed { shows_option(entry, found[at]) }
+}
+
 fn answer(plan: Plan, stale_plan: Bool, reply_to: Int, question: Question) -> Answer {
   claim result.reply_to == reply_to and result.stale_plan == stale_plan
   claim result.fits == conflicts.passes(plan, question.flight)
 
-  // **Answers.** The conflicts, times and swaps are the very ones that their searches are proved to
-  // find, in the same order.
+  // **Answers.** The conflicts, times, swaps and options are the very ones that their searches are
+  // proved to find, in the same order.
   claim shows_conflicts(result, conflicts.find(plan, question.flight))
   claim if not result.fits {
     shows_stay(result.earlier, times.nearest(plan, question.flight, :earlier, question.now))
@@ -179,24 +198,37 @@ fn answer(plan: Plan, stale_plan: Bool, reply_to: Int, question: Question) -> An
       and result.swaps_left_out is none
   }
 
-  Question { flight, now } = question
-  found = conflicts.find(plan, flight)
-  if found.is_empty() {
-    return Answer { reply_to, stale_plan, fits: true, conflicts: [] }
+  claim if question.max_delay is some(delay) {
+    shows_options(result, options.find(plan, question.flight, delay, question.now))
+  } else {
+    result.options is none and result.options_left_out is none
   }
 
-  trades = swaps.find(plan, flight, now)
-  Answer {
+  Question { flight, max_delay, now } = question
+  found = conflicts.find(plan, flight)
+  var reply = Answer {
     reply_to,
     stale_plan,
-    fits: false,
+    fits: found.is_empty(),
     conflicts: found.first_items(max_conflicts_listed).map(conflict => conflict_entry(conflict)),
-    earlier: times.nearest(plan, flight, :earlier, now).map(stay => stay_entry(stay)),
-    later: times.nearest(plan, flight, :later, now).map(stay => stay_entry(stay)),
-    swaps: trades.first_items(max_swaps_listed).map(swap => swap_entry(swap)),
     conflicts_left_out: excess(found.size, max_conflicts_listed),
-    swaps_left_out: excess(trades.size, max_swaps_listed),
   }
+
+  if not reply.fits {
+    reply.earlier = times.nearest(plan, flight, :earlier, now).map(stay => stay_entry(stay))
+    reply.later = times.nearest(plan, flight, :later, now).map(stay => stay_entry(stay))
+    trades = swaps.find(plan, flight, now)
+    reply.swaps = trades.first_items(max_swaps_listed).map(swap => swap_entry(swap))
+    reply.swaps_left_out = excess(trades.size, max_swaps_listed)
+  }
+
+  if max_delay is some(delay) {
+    places = options.find(plan, flight, delay, now)
+    reply.options = places.first_items(max_options_listed).map(option => option_entry(option))
+    reply.options_left_out = excess(places.size, max_options_listed)
+  }
+
+  reply
 }
 
 fn excess(count: Size, limit: Size) -> Size? {
@@ -228,6 +260,7 @@ spec fn is_proposed(flight: Flight, request: Request, plan: Plan) -> Bool {
 
 spec fn is_asked(question: Question, request: Request, plan: Plan) -> Bool {
   is_proposed(question.flight, request, plan)
+    and question.max_delay == request.max_delay_minutes.map(minutes => minutes * 60 * 1000)
     and if question.now is some(now) { shows_time(request.now, now) } else { request.now is none }
 }
 
@@ -260,6 +293,7 @@ fn read_question(plan: Plan, datagram: [u8]) -> Question fails Refusal {
 
   Question {
     flight: Flight { name: request.flight, size, route, stand, stay },
+    max_delay: request.max_delay_minutes.map(minutes => minutes * 60_000),
     now: request.now.map(now => Instant(now.moment().ms())),
   }
 }
@@ -283,6 +317,14 @@ fn swap_entry(swap: Swap) -> SwapEntry {
     stand: swap.flight.stand.name,
     other_flight: swap.other.name,
     other_stand: swap.other.stand.name,
+  }
+}
+
+fn option_entry(option: Flight) -> OptionEntry {
+  OptionEntry {
+    stand: option.stand.name,
+    arrival: timestamp(option.stay.arrival),
+    departure: timestamp(option.stay.departure),
   }
 }
 

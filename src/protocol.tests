@@ -35,6 +35,13 @@ fn Answer.trades(self) -> List<Text> {
   @swaps.map(swap => "{swap.stand}, and {swap.other_flight} to {swap.other_stand}")
 }
 
+fn Answer.places(self) -> List<Text> {
+  listed = @options else panic("the answer has no list of options")
+  listed.map(
+    it => "{it.stand} {StayEntry { arrival: it.arrival, departure: it.departure }.summary()}"
+  )
+}
+
 fn problem_with(datagram: Str) -> Problem {
   json.decode_strict<ErrorReply>(reply_to(datagram)).error
 }
@@ -203,7 +210,7 @@ test "suggestions drop out as time passes, and the conflict stays" {
     ("07:01", "none or none"),
   )
   reply = ask("AF12", "10L", "07:00", "08:30", now_is(now))
-  expect reply.times() == expected
+  expect reply.times() == expected and reply.options is none
   expect reply.trades().is_empty() and reply.summary() == "overlapping_stand EK29"
 }
 
@@ -230,6 +237,80 @@ test "a `now` that isn't a time is refused" {
     `"9999-12-31T23:59:59-01:00"`,
   )
   expect problem_with(late_af12(",\"now\":{value}")) == :bad_request
+}
+
+fn search(minutes: Int) -> Text { ",\"max_delay_minutes\":{minutes}" }
+
+const new_flight = `,"size":"C","arrival_route":"passport_control"`
+
+test "a search adds each stand's soonest stay to the reply, with the proposed stand's first" {
+  reply = ask("AF12", "10L", "07:00", "08:30", search(195))
+  expect Answer { ..reply, options: none } == ask("AF12", "10L", "07:00", "08:30")
+  expect reply.places()
+    == ["10L 10:15-11:45", "11 07:00-08:30", "14 07:55-09:25", "10R 10:15-11:45", "10 10:15-11:45"]
+}
+
+test "no option departs later than the search allows" {
+  expect ask("AF12", "10L", "07:00", "08:30", search(55)).places()
+    == ["11 07:00-08:30", "14 07:55-09:25"]
+  expect reply_to(late_af12(search(each(54, 0)))).ends_with(
+    `"options":[{"stand":"11",`
+      + `"arrival":"2027-01-07T07:00:00Z","departure":"2027-01-07T08:30:00Z"}]}`
+  )
+}
+
+test "an option holds a flight until its lane is clear, and `later` doesn't" {
+  reply = ask("ZZ1", "10R", "06:28", "07:28", new_flight + search(30))
+  expect reply.places() == ["10R 06:28-07:35", "11 06:28-07:35"]
+  expect reply.later?.summary() == "06:35-07:35"
+  expect ask("ZZ1", "10R", "06:28", "07:28", new_flight + search(6)).places().is_empty()
+}
+
+fn ask_with_plan(plan_json: Str, datagram: Str) -> Answer {
+  plan = plan_file.parse(plan_json)
+  json.decode_strict<Answer>(respond(plan, stale_plan: false, Header { id: 1 }, datagram))
+}
+
+test "the buffer follows a hold" {
+  plan = sample.plan_json.replace(`"pushback_minutes": 5`, `"pushback_minutes": 20`)
+  datagram = request("ZZ1", "10R", "06:28", "07:28", new_flight + search(240))
+  expect ask_with_plan(plan, datagram).places()
+    == ["10R 10:15-11:15", "11 06:28-07:50", "14 07:55-08:55", "10L 10:15-11:15", "10 10:15-11:15"]
+}
+
+test "a search passes over a gap that's too short" {
+  more = `,"size":"E","arrival_route":"passport_control"` + search(360)
+  expect ask("ZZ1", "11", "09:00", "11:00", more).places() == ["11 14:15-16:15", "10 10:15-12:15"]
+}
+
+test "a parked flight may be held, but can't move or wait" {
+  reply = ask("ZZ1", "10R", "06:28", "07:28", new_flight + search(30) + now_is("06:40"))
+  expect reply.places() == ["10R 06:28-07:35"]
+  expect reply.times() == "none or none" and reply.trades().is_empty()
+  expect ask("AF12", "10L", "07:00", "08:30", search(1440) + now_is("07:01")).places().is_empty()
+}
+
+test "a flight that fits gets options too, and those after the first 20 are counted" {
+  (count, left_out) = each<(Size, Size?)>((20, 5), (16, 1), (15, none))
+  names = List.filled_by(count, i => "R{i + 1}")
+  added = names.map(name => {
+    ",\{\"name\":\"{name}\"," + `"max_size":"C","arrival_routes":["passport_control"]}`
+  })
+
+  end_of_stands = "],\n  \"neighbor_limits\""
+  plan = sample.plan_json.replace(end_of_stands, added.join("") + end_of_stands)
+  reply = ask_with_plan(plan, request("ZZ1", "11", "17:00", "18:00", new_flight + search(0)))
+  stands: List<Text> = ["11", "10L", "10R", "14"] + names + ["10"]
+  expect reply.places() == stands[..20].map(stand => "{stand} 17:00-18:00")
+  expect reply.fits and reply.options_left_out == left_out
+}
+
+test "`max_delay_minutes` is null, or a whole number from 0 to 1440" {
+  for value in ["-1", "1441", "1.5", `"30"`, "true", "[]", "9223372036854775808"] {
+    expect problem_with(late_af12(",\"max_delay_minutes\":{value}")) == :bad_request
+  }
+
+  expect reply_to(late_af12(`,"max_delay_minutes":null,"now":null`)) == reply_to(late_af12())
 }
 
 test "a request can change the aircraft, or describe a flight that isn't in the plan" {
@@ -366,12 +447,18 @@ test "the largest answer fits in a datagram, and says how much it left out" {
   plan = Plan { timing: Timing { buffer: 0, pushback: 0 }, stands, flights }
 
   proposed = Flight { ..flight.on(combined), stay: Stay { arrival: 1, departure: 3_001 } }
-  reply = answer(plan, stale_plan: false, Int.min_value(), Question { flight: proposed })
+  reply = answer(plan, stale_plan: false, Int.min_value(), Question {
+    flight: proposed,
+    max_delay: 60_000,
+  })
+
   expect reply.conflicts.size == 200 and reply.conflicts_left_out == 100
   expect reply.swaps.size == 100 and reply.swaps_left_out == 200
   expect reply.conflicts.filter_map(it => it.flight) == parts[..200].map(it => it.name)
   expect reply.swaps.map(it => it.stand) == small[..100].map(it => it.name)
-  expect json.encode(reply).ends_with(`"conflicts_left_out":100,"swaps_left_out":200}`)
+  expect reply.options?.size == 20
+  expect json.encode(reply)
+    .ends_with(`"conflicts_left_out":100,"swaps_left_out":200,"options_left_out":581}`)
   expect json.encode(reply).size <= min(max_datagram_size, 65_507)
 }
 
