@@ -139,6 +139,32 @@ fn Airport.swaps(self, visit: Visit, now: Moment?) -> List<Swap> {
   found.sorted_by(swap => order.find(swap.stand) else panic("there's no such stand"))
 }
 
+// Tries every departure that's allowed, and every arrival for each, from the earliest.
+fn Airport.option(self, visit: Visit, stand: Str, max_delay: Int, now: Moment?) -> Place? {
+  for delay in 0..=max_delay {
+    for wait in 0..=delay {
+      if visit.arrives_before(now) and (stand != visit.stand or wait > 0) { continue }
+      arrival = visit.arrival + 1m * wait
+      departure = visit.departure + 1m * delay
+      if @conflicts(Visit { ..visit, stand, arrival, departure }).is_empty() {
+        return Place { stand, arrival, departure }
+      }
+    }
+  }
+
+  none
+}
+
+fn Airport.options(self, visit: Visit, max_delay: Int, now: Moment?) -> List<Place> {
+  found = @stands.filter_map(stand => @option(visit, stand.name, max_delay, now))
+  elsewhere = found
+    .filter(place => place.stand != visit.stand)
+    .sorted_by(place => @stand(place.stand).max_size)
+    .sorted_by(place => place.arrival)
+    .sorted_by(place => place.departure)
+  found.filter(place => place.stand == visit.stand) + elsewhere
+}
+
 // ## Random airports
 
 // P and Q are combined stands that share stand 2.
@@ -207,14 +233,16 @@ data Reply is Json {
   earlier: Times?,
   later: Times?,
   swaps: List<Swap>,
+  options: List<Place>?,
 }
 
 data Conflict is Json { rule: Text, flight: Text = "" }
 data Times is Json { arrival: Moment, departure: Moment }
+data Place is Json { stand: Text, arrival: Moment, departure: Moment }
 data Swap is Json { stand: Text, other_flight: Text, other_stand: Text }
 
 // The members of a request that don't describe its flight.
-data Extras is Json { id: Int = 1, now: Moment? = none }
+data Extras is Json { id: Int = 1, max_delay_minutes: Int? = none, now: Moment? = none }
 
 fn ask(airport: Airport, visit: Visit, extras: Extras) -> Reply {
   request =
@@ -229,6 +257,7 @@ fn ask_and_compare(airport: Airport, visit: Visit, extras: Extras = Extras {}) -
   conflicts = airport.conflicts(visit)
   expect reply.fits == conflicts.is_empty()
   expect reply.conflicts.map(conflict => "{conflict.rule} {conflict.flight}") == conflicts
+  expect reply.options == extras.max_delay_minutes.map(delay => airport.options(visit, delay, now))
   if reply.fits { return reply }
 
   expect reply.earlier.map(it => (it.arrival, it.departure)) == airport.nearest(visit, -1m, now)
@@ -295,4 +324,26 @@ test "replies to a request with `now` match the model's" {
   }
 
   expect seen.size == 6 and seen.all((_, count) => count >= 10)
+}
+
+test "searches match the model's, with and without `now`" {
+  var seen = Map<Text, Int>()
+  for seed in 0..2_000 {
+    var rng = random.new(u64(seed))
+    airport = random_airport(edit rng)
+    visit = random_visit(edit rng, "F0")
+    now: Moment? = if seed % 3 == 0 { none } else { visit.arrival + 1m * (rng.below(6) - 1) }
+    reply = ask_and_compare(airport, visit, Extras { max_delay_minutes: rng.below(12), now })
+    state = if visit.arrives_before(now) { "parked" } else { "due" }
+    for place in reply.options else [] {
+      if place.arrival > visit.arrival { seen.increment("{state}, waits") }
+      if place.departure - place.arrival > visit.departure - visit.arrival {
+        seen.increment(
+          if place.arrival > visit.arrival { "waits and is held" } else { "{state}, is held" }
+        )
+      }
+    }
+  }
+
+  expect seen.size == 4 and seen.all((_, count) => count >= 5)
 }

@@ -49,9 +49,10 @@ fn exchange(port: net.Port, datagram: Str) -> json.Doc {
   json.parse(reply)
 }
 
-// Asks about flight F0, in a datagram that's padded to at least `size` bytes.
-fn ask(port: net.Port, stand: Str, from: Int, to: Int, size: Size = 0) -> json.Doc {
-  members = "\"id\":1,\"flight\":\"F0\",\"stand\":\"{stand}\",{times(from, to)}"
+// Asks about flight F0, in a datagram that's padded to at least `size` bytes. `more` has any
+// further members, each after a comma.
+fn ask(port: net.Port, stand: Str, from: Int, to: Int, size: Size = 0, more: Str = "") -> json.Doc {
+  members = "\"id\":1,\"flight\":\"F0\",\"stand\":\"{stand}\",{times(from, to)}{more}"
   token = exchange(port, "\{{members}}").at("token").text()
   exchange(port, "\{\"token\":\"{token}\",{members}}".pad_end(size))
 }
@@ -93,6 +94,19 @@ fn main() {
   timed("a stay of the whole month", () => {
     reply = ask(port, "S299", 0, flights_per_stand * 360)
     if reply.at("conflicts").items().count() != flights_per_stand { panic("wrong conflicts") }
+  })
+
+  longest_search = `,"max_delay_minutes":1440`
+  timed("the longest search", () => {
+    reply = ask(port, "S299", 20_200, 20_260, more: longest_search)
+    first = reply.at("options").item(0)
+    if first.at("arrival").decode<Moment>() != at(20_435) { panic("wrong first option") }
+    if reply.at("options_left_out").int() != stand_count - 20 { panic("every stand has a gap") }
+  })
+
+  timed("the longest search, for a stay of the whole month", () => {
+    reply = ask(port, "S299", 0, flights_per_stand * 360, more: longest_search)
+    if reply.at("options").items().count() != 0 { panic("no stand is free for a month") }
   })
 
   io.save("plan.json", hub_plan(1))
