@@ -143,21 +143,28 @@ These hold for every plan and request.
 **The suggestions**
 - Once a suggested swap is made, both flights pass every check. A swap changes only their stands.
 - For a flight that doesn't fit, every trade of stands with a flight that would be in its way is
-  found, if both would then pass. In a trade it gets the proposed stand or the other's, and the
-  other gets its proposed or its planned one. The one for the proposed stand is first, and the rest
-  follow the plan's order of stands. (A reply lists only the first 100.)
+  found, if both would then pass and `now` allows it. In a trade it gets the proposed stand or the
+  other's, and the other gets its proposed or its planned one. The one for the proposed stand is
+  first, and the rest follow the plan's order of stands. (A reply lists only the first 100.)
 - A suggested time passes every check, and no nearer one in that direction does. For a flight that
-  doesn't fit, a time is found whenever there is one.
+  doesn't fit, a time is found whenever there is one that `now` allows.
+- Every option passes every check. It never arrives earlier or stays for less time than requested,
+  or departs later than the search allows.
+- Each stand where a stay would do has exactly one option. No stay that would do there departs
+  before it, or departs with it and arrives sooner. The options are in the order given above. (A
+  reply lists the first 20, and counts the rest.)
+- With `now`, no swap, time or option changes a parked aircraft's stand or arrival, or has any other
+  aircraft arrive before `now`.
 
 **From the file and the request to the reply**
 - A plan that's accepted has just the stands, flights, lanes, limits and minutes that its file does.
   A combined stand also has the lanes and limits of its parts.
 - No answer comes from a plan that names a stand twice in one `combines` list or one lane.
-- The flight that's checked is the one that the request describes. A well-formed request is refused
-  only for times that are out of order, an unknown stand, or a new flight without its size and
-  route.
-- A reply's JSON has the request's `id`, and the very conflicts, times and swaps that were found,
-  with a count of any that it leaves out.
+- The flight that's checked is the one that the request describes, with the request's `now` and
+  `max_delay_minutes`. A well-formed request is refused only for times that are out of order, an
+  unknown stand, or a new flight without its size and route.
+- A reply's JSON has the request's `id`, and the very conflicts, times, swaps and options that were
+  found, with a count of any that it leaves out. Every search gets `options`, and nothing else does.
 - In an answer or a refusal, `stale_plan` is false exactly when the file, read for that request,
   has the very bytes that the reply's plan came from.
 - A request gets at most one datagram back, and only its sender does. It's a `token_needed` reply,
@@ -176,8 +183,9 @@ time or memory that a request takes.
   fields, and which error a refused request gets.
 - Which datagrams count as requests, that their `id` and `token` are read correctly, and that a
   byte-order mark changes no answer or refusal.
+- Which values of `now` and `max_delay_minutes` are refused, and that `null` counts as left out.
 - The order of a reply's conflicts, and that none is listed twice. Replies are compared with a
-  minute-by-minute model on 3,000 random airports.
+  minute-by-minute model on 7,000 random airports.
 - That the largest reply fits in a datagram, and that a whole request is long enough to get a token.
 - That a new plan is taken up within a few seconds, that a restart ends the old tokens, and the exit
   codes.

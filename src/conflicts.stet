@@ -194,6 +194,23 @@ pub fn earliest_arrival(plan: Plan, flight: Flight, from: Instant) -> Instant {
   earliest
 }
 
+// A stay passes if it's inside one that passes, and departs with one that passes.
+pub proof fn shorter_stay_passes(
+  plan: Plan,
+  flight: Flight,
+  stay: Stay,
+  outer: Stay,
+  leaving: Stay,
+) {
+  claim if outer.arrival <= stay.arrival
+      and stay.departure <= outer.departure
+      and stay.departure == leaving.departure
+      and passes(plan, Flight { ..flight, stay: outer })
+      and passes(plan, Flight { ..flight, stay: leaving }) {
+    passes(plan, Flight { ..flight, stay })
+  }
+}
+
 // ## What the checks guarantee
 
 // **Symmetry.** Conflicts are the same whichever flight is asked about.

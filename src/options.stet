@@ -1,6 +1,6 @@
 // Finds where a flight could go with no other flight moved, if it may wait for a stand and be held
 // on it.
-import ./airport { Flight, Gap, Instant, Plan, Stand, Stay }
+import ./airport { Flight, Gap, Instant, Name, Plan, Stand, Stay }
 import ./conflicts
 import ./times
 
@@ -27,6 +27,36 @@ spec fn will_do(plan: Plan, flight: Flight, max_delay: Gap, now: Instant?, optio
     and flight.can_become(option, now)
 }
 
+// Whether option `a` belongs before `b`.
+spec fn precedes(a: Flight, b: Flight, plan: Plan, proposed: Name) -> Bool {
+  if a.stand.name == proposed or b.stand.name == proposed { return b.stand.name != proposed }
+  if a.stay != b.stay { return is_sooner(a.stay, b.stay) }
+  if a.stand.max_size != b.stand.max_size {
+    return a.stand.max_size.wingspan < b.stand.max_size.wingspan
+  }
+
+  position(a, plan) < position(b, plan)
+}
+
+spec fn position(option: Flight, plan: Plan) -> Int {
+  plan.stands.keys().find(option.stand.name) else -1
+}
+
+spec fn is_in_plan_order(options: [Flight], plan: Plan) -> Bool {
+  every at, option in options {
+    every before in 0..at { position(options[before], plan) < position(option, plan) }
+  }
+}
+
+spec fn is_ranked(options: [Flight], plan: Plan, proposed: Name) -> Bool {
+  every at, option in options {
+    every before in 0..at {
+      options[before].stand.name != option.stand.name
+        and precedes(options[before], option, plan, proposed)
+    }
+  }
+}
+
 // Each option is the flight, with the stand and the stay that it would have.
 pub fn find(plan: Plan, flight: Flight, max_delay: Gap, now: Instant?) -> List<Flight> {
   // **Options.** Each is on one of the plan's stands, and will do.
@@ -43,11 +73,30 @@ pub fn find(plan: Plan, flight: Flight, max_delay: Gap, now: Instant?) -> List<F
     }
   }
 
-  found = plan.stands.values().filter_map(stand => option_on(plan, flight, stand, max_delay, now))
+  // They're in order, and no stand has two.
+  claim if plan.is_consistent() { is_ranked(result, plan, flight.stand.name) }
 
-  // The sort is stable, so ties follow the plan's order of stands.
+  var found = List<Flight>()
+  for at, stand in plan.stands.values() {
+    invariant if plan.is_consistent() {
+      is_in_plan_order(found, plan) and every option in found { position(option, plan) < at }
+    }
+
+    if option_on(plan, flight, stand, max_delay, now) is some(option) { found.push(option) }
+  }
+
+  ranked(found, flight.stand.name)
+}
+
+// The sort is stable, so ties keep the plan's order of stands.
+fn ranked(found: [Flight], proposed: Name) -> List<Flight> {
+  claim is_permutation(result, found)
+  claim every plan: Plan {
+    if is_in_plan_order(found, plan) { is_ranked(result, plan, proposed) }
+  }
+
   found.sorted_by(option => {
-    is_elsewhere = option.stand.name != flight.stand.name
+    is_elsewhere = option.stand.name != proposed
     (is_elsewhere, option.stay.departure, option.stay.arrival, option.stand.max_size.wingspan)
   })
 }
@@ -73,6 +122,15 @@ fn option_on(
   stay = try soonest_stay(plan, flight.on(stand), max_delay)
 
   // A parked aircraft can't wait. If the soonest stay has to, then so does any that departs later.
+  prove every rival: Stay {
+    if is_workable(plan, flight.on(stand), max_delay, rival) { stay.arrival <= rival.arrival }
+  } by {
+    if rival.arrival < stay.arrival {
+      trimmed = Stay { arrival: rival.arrival, departure: stay.departure }
+      conflicts.shorter_stay_passes(plan, flight.on(stand), trimmed, rival, stay)
+    }
+  }
+
   if flight.has_parked(now) and stay.arrival != flight.stay.arrival { return none }
   Flight { ..flight, stand, stay }
 }
@@ -91,7 +149,18 @@ fn soonest_stay(plan: Plan, flight: Flight, max_delay: Gap) -> Stay? {
 
   // A stay that passes would still pass if it arrived later. So no stay departs before the nearest
   // one of the requested length, and all that's left is to see how early that one can arrive.
-  stay = try times.nearest(nearby, flight, :later, now: none)
+  nearest = times.nearest(nearby, flight, :later, now: none)
+  prove every rival: Stay {
+    if is_workable(plan, flight, max_delay, rival) {
+      nearest is some(best) and best.departure <= rival.departure
+    }
+  } by {
+    length = flight.stay.departure - flight.stay.arrival
+    trimmed = Stay { arrival: rival.departure - length, departure: rival.departure }
+    conflicts.shorter_stay_passes(nearby, flight, trimmed, rival, rival)
+  }
+
+  stay = try nearest
   if stay.departure > flight.stay.departure + max_delay { return none }
   arrival = conflicts.earliest_arrival(nearby, Flight { ..flight, stay }, flight.stay.arrival)
   Stay { arrival, departure: stay.departure }
