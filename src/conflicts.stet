@@ -148,9 +148,42 @@ pub fn blocked_shifts(plan: Plan, flight: Flight) -> List<Blocked> {
   ranges
 }
 
+// Whether the groups hold the plan's flights but the named one, each with one stand and one size.
+pub spec fn are_others(groups: [List<Flight>], plan: Plan, name: Name) -> Bool {
+  (every other in plan.flights {
+    other.name == name or any group in groups { group.has(other) }
+  })
+    and every group in groups {
+      group.size > 0 and every other in group {
+        plan.flights.has(other)
+          and other.name != name
+          and other.stand == group[0].stand
+          and other.size == group[0].size
+      }
+    }
+}
+
+// Groups the other flights, so that the named one clashes in space with all of a group or none of
+// it.
+pub fn group_others(plan: Plan, name: Name) -> List<List<Flight>> {
+  claim are_others(result, plan, name)
+
+  others = plan.flights.filter(other => other.name != name)
+  others.group_by(other => (other.stand, other.size)).values()
+}
+
+// Whether the times could clash, if the first stay departed up to `max_delay` late.
+fn could_meet(timing: Timing, kind: Clash, stay: Stay, max_delay: Gap, other: Stay) -> Bool {
+  ours = held_during(timing, kind, stay)
+  theirs = held_during(timing, kind, other)
+  ours.start < theirs.end and theirs.start < ours.end + max_delay
+}
+
 // The plan with only those flights that this one could clash with, if it left up to `max_delay`
 // late.
-pub fn within_reach(plan: Plan, flight: Flight, max_delay: Gap) -> Plan {
+pub fn within_reach(plan: Plan, groups: [List<Flight>], flight: Flight, max_delay: Gap) -> Plan {
+  proved require are_others(groups, plan, flight.name)
+
   claim every stay: Stay {
     if stay.arrival >= flight.stay.arrival
         and 0 <= stay.departure - flight.stay.departure <= max_delay {
@@ -158,15 +191,26 @@ pub fn within_reach(plan: Plan, flight: Flight, max_delay: Gap) -> Plan {
     }
   }
 
-  flights = plan.flights.filter(other => {
-    Clash.all.any(kind => {
-      ours = held_during(plan.timing, kind, flight.stay)
-      theirs = held_during(plan.timing, kind, other.stay)
-      ours.start < theirs.end
-        and theirs.start < ours.end + max_delay
-        and clash_in_space(kind, flight, other)
+  var flights = List<Flight>()
+  for at, group in groups {
+    invariant every other in flights { plan.flights.has(other) }
+    invariant every done in groups[..at] {
+      every other in done {
+        every kind: Clash {
+          if clash_in_space(kind, flight, other)
+              and could_meet(plan.timing, kind, flight.stay, max_delay, other.stay) {
+            flights.has(other)
+          }
+        }
+      }
+    }
+
+    kinds = Clash.all.filter(kind => clash_in_space(kind, flight, group[0]))
+    if kinds.is_empty() { continue }
+    flights += group.filter(other => {
+      kinds.any(kind => could_meet(plan.timing, kind, flight.stay, max_delay, other.stay))
     })
-  })
+  }
 
   Plan { ..plan, flights }
 }

@@ -76,13 +76,15 @@ pub fn find(plan: Plan, flight: Flight, max_delay: Gap, now: Instant?) -> List<F
   // They're in order, and no stand has two.
   claim if plan.is_consistent() { is_ranked(result, plan, flight.stand.name) }
 
+  groups = conflicts.group_others(plan, flight.name)
   var found = List<Flight>()
   for at, stand in plan.stands.values() {
     invariant if plan.is_consistent() {
       is_in_plan_order(found, plan) and every option in found { position(option, plan) < at }
     }
 
-    if option_on(plan, flight, stand, max_delay, now) is some(option) { found.push(option) }
+    nearby = conflicts.within_reach(plan, groups, flight.on(stand), max_delay)
+    if option_on(nearby, flight, stand, max_delay, now) is some(option) { found.push(option) }
   }
 
   ranked(found, flight.stand.name)
@@ -144,12 +146,9 @@ fn soonest_stay(plan: Plan, flight: Flight, max_delay: Gap) -> Stay? {
     }
   }
 
-  if not conflicts.suits_stand(flight) { return none }
-  nearby = conflicts.within_reach(plan, flight, max_delay)
-
   // A stay that passes would still pass if it arrived later. So no stay departs before the nearest
   // one of the requested length, and all that's left is to see how early that one can arrive.
-  nearest = times.nearest(nearby, flight, :later, now: none)
+  nearest = times.nearest(plan, flight, :later, now: none)
   prove every rival: Stay {
     if is_workable(plan, flight, max_delay, rival) {
       nearest is some(best) and best.departure <= rival.departure
@@ -157,11 +156,11 @@ fn soonest_stay(plan: Plan, flight: Flight, max_delay: Gap) -> Stay? {
   } by {
     length = flight.stay.departure - flight.stay.arrival
     trimmed = Stay { arrival: rival.departure - length, departure: rival.departure }
-    conflicts.shorter_stay_passes(nearby, flight, trimmed, rival, rival)
+    conflicts.shorter_stay_passes(plan, flight, trimmed, rival, rival)
   }
 
   stay = try nearest
   if stay.departure > flight.stay.departure + max_delay { return none }
-  arrival = conflicts.earliest_arrival(nearby, Flight { ..flight, stay }, flight.stay.arrival)
+  arrival = conflicts.earliest_arrival(plan, Flight { ..flight, stay }, flight.stay.arrival)
   Stay { arrival, departure: stay.departure }
 }
