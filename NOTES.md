@@ -49,7 +49,9 @@ None.
   the past, and a suggestion may move an aircraft that has already parked.
 - Times count to the millisecond, `now` included, and anything finer is dropped. The buffer and the
   pushback may each be from 0 to 1,440 minutes.
-- An unknown field in a request or the plan is refused, as is a name that isn't a stand's.
+- An unknown field in a request or the plan is refused, as is a name that isn't a stand's. The
+  reason may suggest a field with a similar name, `now` and `max_delay_minutes` included.
+- `max_delay_minutes` is written without a point, so `30.0` gets `bad_request`.
 - A request without a valid token is ignored if it's shorter than the `token_needed` reply would be.
   A whole request never is. A byte-order mark counts toward its size.
 - The plan's file is read for each answer, each second and on SIGHUP, so it can't be a pipe. A

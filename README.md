@@ -189,7 +189,9 @@ time or memory that a request takes.
 - That the largest reply fits in a datagram, and that a whole request is long enough to get a token.
 - That a new plan is taken up within a few seconds, that a restart ends the old tokens, and the exit
   codes.
-- Speed. With 300 stands and 36,000 flights, an answer with suggestions takes about 40 ms. Requests
-  are worked out one at a time. test/run.stet prints these times, but sets no close limit on them.
+- Speed. With 300 stands and 36,000 flights, an answer with suggestions takes about 40 ms, and up
+  to half a second if most stands offer a swap or the stay lasts a month. A search of 1440 minutes
+  adds about 30 ms, or up to 300 ms if all the stands share one lane. Requests are worked out one at
+  a time. test/run.stet prints such times, but sets no close limit on them.
 
 The limits on names, times and minutes are checked at run time, as a plan or a request is read.
