@@ -1,13 +1,15 @@
 # Notes
 
 ## Open questions about the spec
-None.
+1. Should an aircraft that has parked by `now` still get `taxi_lane` for its own way in, which is
+   over? For now it does, since `now` only limits suggestions. It then gets no option, even a hold,
+   as rule 11 keeps its arrival and rule 9 asks for every check.
 
 ## Rules that must always hold
 1. An aircraft on a combined stand blocks both of its smaller stands for its whole stay and the
    buffer. I'm never told that a flight fits where another aircraft is standing.
 2. I'm told that a flight fits exactly when it passes every check: size, arrival route, overlapping
-   stands, neighbors and pushback lanes.
+   stands, neighbors, pushback lanes and taxiing in.
 3. Conflicts are the same whichever flight I ask about.
 4. Every suggested swap passes all the checks for both flights.
 5. A suggested time passes all the checks, and no nearer time in that direction does.
@@ -21,6 +23,9 @@ None.
     before its option, or departs with it and arrives sooner.
 11. When I give `now`, no suggestion changes a parked aircraft's stand or arrival, or has any other
     aircraft arrive before `now`.
+12. I'm never told that a flight fits if it would taxi in along a lane while another flight is
+    pushing back into it.
+13. A plan without `taxi_in_minutes` gets exactly the replies that the other checks alone give.
 
 ## Other rules
 - The airport's own system keeps the plan, and a check reserves nothing. Two planners can both be
@@ -29,7 +34,10 @@ None.
   the lane is clear. A shorter turnaround is never suggested.
 - A swap is a trade between two flights, and neither's times change. Only an option moves one flight
   to an empty stand.
-- Only two pushbacks conflict on a lane. An aircraft that taxis in along it doesn't.
+- By rule 3, `taxi_lane` goes both ways. A flight also doesn't fit if it would push back into a lane
+  while another is taxiing in along it.
+- An aircraft that waits, in an option, does so clear of the lanes, and taxis in just before its new
+  arrival. With `now`, a suggestion may have begun to taxi in before then.
 - There's no sign-in and no quota. Anyone who can reach the port can learn the plan, and a screen
   that asks without a pause slows the others.
 - An aircraft of any size on a combined stand counts as being on each of its smaller stands, so it
@@ -47,8 +55,8 @@ None.
   Conflicts follow the plan's order of flights.
 - The server doesn't look at the clock. So unless a request gives `now`, a suggested time may be in
   the past, and a suggestion may move an aircraft that has already parked.
-- Times count to the millisecond, `now` included, and anything finer is dropped. The buffer and the
-  pushback may each be from 0 to 1,440 minutes.
+- Times count to the millisecond, `now` included, and anything finer is dropped. The buffer, the
+  pushback and the taxi in may each be from 0 to 1,440 minutes.
 - An unknown field in a request or the plan is refused, as is a name that isn't a stand's. The
   reason may suggest a field with a similar name, `now` and `max_delay_minutes` included.
 - `max_delay_minutes` is written without a point, so `30.0` gets `bad_request`.
