@@ -1,6 +1,6 @@
 // The checks that decide whether a flight can use a stand.
 import time
-import ./airport { Flight, Gap, Instant, Name, NeighborLimit, Plan, Stand, Stay, Timing }
+import ./airport { Flight, Gap, Name, NeighborLimit, Plan, Stand, Stay, Timing }
 
 // The ways in which two flights can be in each other's way.
 pub type Clash = same_stand | overlapping_stand | neighbor | pushback_lane
@@ -41,24 +41,61 @@ fn clash_in_space(kind: Clash, a: Flight, b: Flight) -> Bool {
   }
 }
 
+pub type Phase = on_stand | pushing_back
+
+// What another flight has to be doing to clash in this way with one that's in this phase.
+table clashing_phase(kind: Clash, phase: Phase) -> Phase? {
+  :same_stand or :overlapping_stand or :neighbor | :on_stand => :on_stand
+  :pushback_lane | :pushing_back                             => :pushing_back
+  _              | _                                         => none
+}
+
 // A stretch of time that includes its start but not its end.
 data Period { start: Int, end: Int }
 
-// When a flight holds the thing that this kind of clash is about.
-fn held_during(timing: Timing, kind: Clash, stay: Stay) -> Period {
-  match kind {
-    :same_stand | :overlapping_stand | :neighbor => Period {
-      start: stay.arrival,
-      end: stay.departure + timing.buffer,
-    }
-    :pushback_lane => Period { start: stay.departure, end: stay.departure + timing.pushback }
+fn period_of(timing: Timing, phase: Phase, stay: Stay) -> Period {
+  match phase {
+    :on_stand => Period { start: stay.arrival, end: stay.departure + timing.buffer }
+    :pushing_back => Period { start: stay.departure, end: stay.departure + timing.pushback }
   }
 }
 
+const max_shift = time.max_millis - time.min_millis + airport.max_gap_minutes * 60_000
+
+// A change to a flight's times, in milliseconds. A delay is positive.
+pub type Shift = Int where -max_shift <= it <= max_shift
+
+// A range of shifts, without its ends, at which a flight would clash during one of its phases.
+pub data Blocked { phase: Phase, above: Shift, below: Shift }
+
+pub fn Blocked.has(self, shift: Int) -> Bool { @above < shift < @below }
+
+// Whether the flight would clash if it arrived `wait` later, and departed `delay` later.
+pub spec fn Blocked.rules_out(self, wait: Int, delay: Int) -> Bool {
+  match @phase {
+    :on_stand => @above < delay and wait < @below
+    :pushing_back => @above < delay < @below
+  }
+}
+
+// The shifts of `stay` that would make this phase of it clash in time with `other`, if any would.
+fn blocked_by(timing: Timing, kind: Clash, phase: Phase, stay: Stay, other: Stay) -> Blocked? {
+  ours = period_of(timing, phase, stay)
+  theirs = period_of(timing, try clashing_phase(kind, phase), other)
+  Blocked { phase, above: theirs.start - ours.end, below: theirs.end - ours.start }
+}
+
+// Whether the times could clash, if the first stay departed up to `max_delay` late.
+fn could_meet(timing: Timing, kind: Clash, stay: Stay, max_delay: Gap, other: Stay) -> Bool {
+  Phase.all.any(phase => {
+    blocked_by(timing, kind, phase, stay, other) is some(range)
+      and range.above < max_delay
+      and range.below > 0
+  })
+}
+
 fn clash(timing: Timing, kind: Clash, a: Flight, b: Flight) -> Bool {
-  first = held_during(timing, kind, a.stay)
-  second = held_during(timing, kind, b.stay)
-  first.start < second.end and second.start < first.end and clash_in_space(kind, a, b)
+  could_meet(timing, kind, a.stay, max_delay: 0, b.stay) and clash_in_space(kind, a, b)
 }
 
 pub fn clash_at_all(timing: Timing, a: Flight, b: Flight) -> Bool {
@@ -115,33 +152,27 @@ pub fn pass_together(plan: Plan, a: Flight, b: Flight) -> Bool {
     })
 }
 
-const max_shift = time.max_millis - time.min_millis + airport.max_gap_minutes * 60_000
-
-// A change to a flight's times, in milliseconds. A delay is positive.
-pub type Shift = Int where -max_shift <= it <= max_shift
-
-// A range of shifts, without its ends.
-pub data Blocked { above: Shift, below: Shift }
-
-pub fn Blocked.has(self, shift: Int) -> Bool { @above < shift < @below }
-
 // The shifts that would make the flight clash with another.
 pub fn blocked_shifts(plan: Plan, flight: Flight) -> List<Blocked> {
   claim every stay: Stay {
-    if stay.departure - stay.arrival == flight.stay.departure - flight.stay.arrival {
-      passes(plan, Flight { ..flight, stay })
-        == (suits_stand(flight)
-          and every range in result { not range.has(stay.arrival - flight.stay.arrival) })
-    }
+    passes(plan, Flight { ..flight, stay })
+      == (suits_stand(flight) and every range in result {
+        not range.rules_out(
+          stay.arrival - flight.stay.arrival,
+          stay.departure - flight.stay.departure,
+        )
+      })
   }
 
   var ranges = List<Blocked>()
   for other in plan.flights {
     for kind in Clash.all {
       if not clash_in_space(kind, flight, other) { continue }
-      ours = held_during(plan.timing, kind, flight.stay)
-      theirs = held_during(plan.timing, kind, other.stay)
-      ranges.push(Blocked { above: theirs.start - ours.end, below: theirs.end - ours.start })
+      for phase in Phase.all {
+        if blocked_by(plan.timing, kind, phase, flight.stay, other.stay) is some(range) {
+          ranges.push(range)
+        }
+      }
     }
   }
 
@@ -170,13 +201,6 @@ pub fn group_others(plan: Plan, name: Name) -> List<List<Flight>> {
 
   others = plan.flights.filter(other => other.name != name)
   others.group_by(other => (other.stand, other.size)).values()
-}
-
-// Whether the times could clash, if the first stay departed up to `max_delay` late.
-fn could_meet(timing: Timing, kind: Clash, stay: Stay, max_delay: Gap, other: Stay) -> Bool {
-  ours = held_during(timing, kind, stay)
-  theirs = held_during(timing, kind, other)
-  ours.start < theirs.end and theirs.start < ours.end + max_delay
 }
 
 // The plan with only those flights that this one could clash with, if it left up to `max_delay`
@@ -213,46 +237,6 @@ pub fn within_reach(plan: Plan, groups: [List<Flight>], flight: Flight, max_dela
   }
 
   Plan { ..plan, flights }
-}
-
-// How early a flight that passes could arrive, from `from` on, with the same departure.
-pub fn earliest_arrival(plan: Plan, flight: Flight, from: Instant) -> Instant {
-  claim from <= result <= max(from, flight.stay.arrival)
-  claim every stay: Stay {
-    if passes(plan, flight) and stay.departure == flight.stay.departure and stay.arrival >= from {
-      passes(plan, Flight { ..flight, stay }) == (stay.arrival >= result)
-    }
-  }
-
-  var earliest = from
-  for other in plan.flights {
-    for kind in Clash.all {
-      if kind is :pushback_lane { continue }  // An arrival doesn't hold a lane.
-      end = held_during(plan.timing, kind, other.stay).end
-      if earliest < end <= flight.stay.arrival and clash_in_space(kind, flight, other) {
-        earliest = end
-      }
-    }
-  }
-
-  earliest
-}
-
-// A stay passes if it's inside one that passes, and departs with one that passes.
-pub proof fn shorter_stay_passes(
-  plan: Plan,
-  flight: Flight,
-  stay: Stay,
-  outer: Stay,
-  leaving: Stay,
-) {
-  claim if outer.arrival <= stay.arrival
-      and stay.departure <= outer.departure
-      and stay.departure == leaving.departure
-      and passes(plan, Flight { ..flight, stay: outer })
-      and passes(plan, Flight { ..flight, stay: leaving }) {
-    passes(plan, Flight { ..flight, stay })
-  }
 }
 
 // ## What the checks guarantee

@@ -1,8 +1,7 @@
 // Finds where a flight could go with no other flight moved, if it may wait for a stand and be held
 // on it.
 import ./airport { Flight, Gap, Instant, Name, Plan, Stand, Stay }
-import ./conflicts
-import ./times
+import ./conflicts { Blocked, Shift }
 
 // Whether the stay arrives no earlier than requested, lasts as long, and departs in time.
 spec fn is_allowed(stay: Stay, requested: Stay, max_delay: Gap) -> Bool {
@@ -124,43 +123,48 @@ fn option_on(
   stay = try soonest_stay(plan, flight.on(stand), max_delay)
 
   // A parked aircraft can't wait. If the soonest stay has to, then so does any that departs later.
-  prove every rival: Stay {
-    if is_workable(plan, flight.on(stand), max_delay, rival) { stay.arrival <= rival.arrival }
-  } by {
-    if rival.arrival < stay.arrival {
-      trimmed = Stay { arrival: rival.arrival, departure: stay.departure }
-      conflicts.shorter_stay_passes(plan, flight.on(stand), trimmed, rival, stay)
-    }
-  }
-
   if flight.has_parked(now) and stay.arrival != flight.stay.arrival { return none }
   Flight { ..flight, stand, stay }
 }
 
-// The stay on the flight's stand that departs earliest and, of those, arrives earliest.
+// The stay on the flight's stand that departs earliest. It also arrives earliest.
 fn soonest_stay(plan: Plan, flight: Flight, max_delay: Gap) -> Stay? {
   claim if result is some(stay) { is_workable(plan, flight, max_delay, stay) }
   claim every stay: Stay {
     if is_workable(plan, flight, max_delay, stay) {
-      result is some(best) and not is_sooner(stay, best)
+      result is some(best) and best.departure <= stay.departure and best.arrival <= stay.arrival
     }
   }
 
-  // A stay that passes would still pass if it arrived later. So no stay departs before the nearest
-  // one of the requested length, and all that's left is to see how early that one can arrive.
-  nearest = times.nearest(plan, flight, :later, now: none)
-  prove every rival: Stay {
-    if is_workable(plan, flight, max_delay, rival) {
-      nearest is some(best) and best.departure <= rival.departure
+  if not conflicts.suits_stand(flight) { return none }
+  Lateness { wait, delay } = least_lateness(conflicts.blocked_shifts(plan, flight))
+  if delay > max_delay { return none }
+  departure = try Instant.of(flight.stay.departure + delay)
+  Stay { arrival: flight.stay.arrival + wait, departure }
+}
+
+// A flight arrives `wait` later than requested, and departs `delay` later.
+data Lateness { wait: Shift, delay: Shift }
+
+spec fn is_clear(blocked: [Blocked], wait: Int, delay: Int) -> Bool {
+  0 <= wait <= delay and every range in blocked { not range.rules_out(wait, delay) }
+}
+
+// Puts off the arrival and the departure only as far as each range forces it to.
+fn least_lateness(blocked: [Blocked]) -> Lateness {
+  claim is_clear(blocked, result.wait, result.delay)
+  claim every rival: Lateness {
+    if is_clear(blocked, rival.wait, rival.delay) {
+      result.wait <= rival.wait and result.delay <= rival.delay
     }
-  } by {
-    length = flight.stay.departure - flight.stay.arrival
-    trimmed = Stay { arrival: rival.departure - length, departure: rival.departure }
-    conflicts.shorter_stay_passes(plan, flight, trimmed, rival, rival)
   }
 
-  stay = try nearest
-  if stay.departure > flight.stay.departure + max_delay { return none }
-  arrival = conflicts.earliest_arrival(plan, Flight { ..flight, stay }, flight.stay.arrival)
-  Stay { arrival, departure: stay.departure }
+  var wait: Shift = 0, delay: Shift = 0
+  for range in blocked.sorted_by(range => range.above) {
+    if range.above >= delay { break }
+    if range.phase is :on_stand { wait = max(wait, range.below) }
+    delay = max(delay, range.below)
+  }
+
+  Lateness { wait, delay }
 }

@@ -57,7 +57,11 @@ pub fn nearest(plan: Plan, flight: Flight, direction: Direction, now: Instant?) 
 
 // Measures a range of shifts in this direction, so that one search serves both.
 fn facing(direction: Direction, range: Blocked) -> Blocked {
-  if direction is :later { range } else { Blocked { above: -range.below, below: -range.above } }
+  if direction is :later {
+    range
+  } else {
+    Blocked { ..range, above: -range.below, below: -range.above }
+  }
 }
 
 // Returns the smallest shift, from 0 up, that none of the ranges has.
