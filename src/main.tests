@@ -191,6 +191,27 @@ test "a new plan with a stand twice in a list isn't taken up, and the log says w
   })
 }
 
+const bad_minutes: List<Text> = ["-1", "1441", "1.5", `"3"`]
+
+test "the server doesn't start with a bad `taxi_in_minutes`, and names the field" {
+  plan = sample.with_taxi_in(each(bad_minutes))
+  scenarios.run(main, autostart: false, files: [("plan.json", plan)], () => {
+    server = scenarios.start_command("--listen 127.0.0.1:8090 --plan plan.json")
+    expect server.wait_for_exit(5s) == 2
+    expect server.stderr().contains("taxi_in_minutes")
+  })
+}
+
+test "a new plan with a bad `taxi_in_minutes` isn't taken up" {
+  plan = sample.with_taxi_in(each(bad_minutes)).replace("T07:40", "T20:40")
+  with_server(() => {
+    since = checkpoint()
+    write_file("plan.json", plan)
+    wait(5s)
+    expect ask_for_14("screen") == "stale fits" and since.was_logged("taxi_in_minutes")
+  })
+}
+
 test "a stand may combine just one other, and a stand may be in two lanes" {
   with_server(() => {
     plan = sample.plan_json.replace(`["10L", "10R"]`, `["10L"]`).replace(`"11"]`, `"11", "12"]`)

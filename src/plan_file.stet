@@ -6,6 +6,7 @@ import ./airport { Flight, Minutes, Name, NeighborLimit, Plan, Route, SizeCode, 
 data PlanFile is Json {
   buffer_minutes: Minutes,
   pushback_minutes: Minutes,
+  taxi_in_minutes: Minutes? = none,
   stands: List<StandEntry>,
   neighbor_limits: List<LimitEntry>,
   pushback_lanes: List<LaneEntry>,
@@ -131,6 +132,7 @@ spec fn is_flight(entry: FlightEntry, stands: Map<Name, Frozen<Stand>>, flight: 
 spec fn is_plan(file: PlanFile, plan: Plan) -> Bool {
   plan.timing.buffer == file.buffer_minutes * 60 * 1000
     and plan.timing.pushback == file.pushback_minutes * 60 * 1000
+    and plan.timing.taxi_in == (file.taxi_in_minutes else 0) * 60 * 1000
     and are_stands(file, plan.stands)
     and plan.flights.size == file.flights.size
     and every at, flight in plan.flights { is_flight(file.flights[at], plan.stands, flight) }
@@ -186,7 +188,12 @@ pub fn parse(contents: [u8]) -> Plan fails Invalid {
   check_stands(file)
   stands = build_stands(file)
   flights = build_flights(file.flights, stands)
-  timing = Timing { buffer: file.buffer_minutes * 60_000, pushback: file.pushback_minutes * 60_000 }
+  timing = Timing {
+    buffer: file.buffer_minutes * 60_000,
+    pushback: file.pushback_minutes * 60_000,
+    taxi_in: (file.taxi_in_minutes else 0) * 60_000,
+  }
+
   Plan { timing, stands, flights }
 }
 

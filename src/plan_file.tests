@@ -79,6 +79,12 @@ test "the buffer and the pushback may each be from 0 to 1,440 minutes" {
   }
 }
 
+test "`taxi_in_minutes` may be from 0 to 1,440, and counts as 0 if it's null or left out" {
+  (value, expected) = each(("0", 0m), ("3", 3m), ("1440", 24h), ("null", 0m))
+  expect parse(sample.with_taxi_in(value)).timing.taxi_in == expected.ms()
+  expect sample.plan().timing.taxi_in == 0
+}
+
 test "a name is 1 to 32 letters, digits or any of - _ . / :" {
   for name in ["x", "azAZ09-_./:", "x".repeat(32)] {
     expect parse_changed("EK29", name).flights[0].name == name

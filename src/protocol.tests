@@ -444,7 +444,7 @@ test "the largest answer fits in a datagram, and says how much it left out" {
   flights = small.map(it => Flight { ..flight.on(it), name: it.name })
     + parts.map(it => Flight { ..flight.on(it), name: it.name, stay: later })
   stands = Map.of(small + parts + [combined], it => (it.name, it))
-  plan = Plan { timing: Timing { buffer: 0, pushback: 0 }, stands, flights }
+  plan = Plan { timing: Timing { buffer: 0, pushback: 0, taxi_in: 0 }, stands, flights }
 
   proposed = Flight { ..flight.on(combined), stay: Stay { arrival: 1, departure: 3_001 } }
   reply = answer(plan, stale_plan: false, Int.min_value(), Question {

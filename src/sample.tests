@@ -6,6 +6,9 @@ pub const plan_json: Str = embed "../example/plan.json"
 
 pub fn plan() -> Plan { plan_file.parse(plan_json) }
 
+// The example plan, with this JSON as its `taxi_in_minutes`.
+pub fn with_taxi_in(value: Str) -> Text { "\{\"taxi_in_minutes\": {value},{plan_json[1..]}" }
+
 // Takes a time of day, such as "09:30".
 pub fn timestamp(clock: Str) -> Text { "2027-01-07T{clock}:00Z" }
 

@@ -21,7 +21,7 @@ test "the swap for the proposed stand is first, and the rest follow the plan's o
     parked("late", "A", 0, 5),
   ]
   stands = Map.of([2, 3, 0, 1], at => (flights[at].stand.name, flights[at].stand))
-  plan = Plan { timing: Timing { buffer: 0, pushback: 0 }, stands, flights }
+  plan = Plan { timing: Timing { buffer: 0, pushback: 0, taxi_in: 0 }, stands, flights }
   expect plan.stands.keys() == ["D", "A", "B", "C"]
 
   found = find(plan, parked("late", "C", 0, 50), now: none)
