@@ -3,7 +3,7 @@ import time
 import ./airport { Flight, Gap, Name, NeighborLimit, Plan, Stand, Stay, Timing }
 
 // The ways in which two flights can be in each other's way.
-pub type Clash = same_stand | overlapping_stand | neighbor | pushback_lane
+pub type Clash = same_stand | overlapping_stand | neighbor | pushback_lane | taxi_lane
 
 pub type Conflict = too_large | no_arrival_route | clash(kind: Clash, other: Flight)
 
@@ -37,30 +37,35 @@ fn clash_in_space(kind: Clash, a: Flight, b: Flight) -> Bool {
     :same_stand => a.stand.name == b.stand.name
     :overlapping_stand => a.stand.name != b.stand.name and stands_overlap(a.stand, b.stand)
     :neighbor => not stands_overlap(a.stand, b.stand) and (restricts(a, b) or restricts(b, a))
-    :pushback_lane => a.stand.lanes.any(lane => b.stand.lanes.has(lane))
+    :pushback_lane | :taxi_lane => a.stand.lanes.any(lane => b.stand.lanes.has(lane))
   }
 }
 
-pub type Phase = on_stand | pushing_back
+pub type Phase = taxiing_in | on_stand | pushing_back
 
 // What another flight has to be doing to clash in this way with one that's in this phase.
 table clashing_phase(kind: Clash, phase: Phase) -> Phase? {
   :same_stand or :overlapping_stand or :neighbor | :on_stand => :on_stand
   :pushback_lane | :pushing_back                             => :pushing_back
+  :taxi_lane     | :taxiing_in                               => :pushing_back
+  :taxi_lane     | :pushing_back                             => :taxiing_in
   _              | _                                         => none
 }
 
 // A stretch of time that includes its start but not its end.
 data Period { start: Int, end: Int }
 
+fn Period.is_empty(self) -> Bool { @start == @end }
+
 fn period_of(timing: Timing, phase: Phase, stay: Stay) -> Period {
   match phase {
+    :taxiing_in => Period { start: stay.arrival - timing.taxi_in, end: stay.arrival }
     :on_stand => Period { start: stay.arrival, end: stay.departure + timing.buffer }
     :pushing_back => Period { start: stay.departure, end: stay.departure + timing.pushback }
   }
 }
 
-const max_shift = time.max_millis - time.min_millis + airport.max_gap_minutes * 60_000
+const max_shift = time.max_millis - time.min_millis + 2 * airport.max_gap_minutes * 60_000
 
 // A change to a flight's times, in milliseconds. A delay is positive.
 pub type Shift = Int where -max_shift <= it <= max_shift
@@ -73,6 +78,7 @@ pub fn Blocked.has(self, shift: Int) -> Bool { @above < shift < @below }
 // Whether the flight would clash if it arrived `wait` later, and departed `delay` later.
 pub spec fn Blocked.rules_out(self, wait: Int, delay: Int) -> Bool {
   match @phase {
+    :taxiing_in => @above < wait < @below
     :on_stand => @above < delay and wait < @below
     :pushing_back => @above < delay < @below
   }
@@ -82,6 +88,7 @@ pub spec fn Blocked.rules_out(self, wait: Int, delay: Int) -> Bool {
 fn blocked_by(timing: Timing, kind: Clash, phase: Phase, stay: Stay, other: Stay) -> Blocked? {
   ours = period_of(timing, phase, stay)
   theirs = period_of(timing, try clashing_phase(kind, phase), other)
+  if ours.is_empty() or theirs.is_empty() { return none }
   Blocked { phase, above: theirs.start - ours.end, below: theirs.end - ours.start }
 }
 
@@ -313,6 +320,10 @@ pub proof fn no_lane_is_used_twice(plan: Plan, flight: Flight, other: Flight, la
   claim not find(plan, flight).is_empty()
 }
 
+spec fn is_taxiing_in(timing: Timing, flight: Flight, lane: Name, at: Int) -> Bool {
+  flight.stand.lanes.has(lane) and 0 < flight.stay.arrival - at <= timing.taxi_in
+}
+
 // ## That nothing is wrongly refused
 // Checks that refused every flight would meet the claims above. These say that each conflict is a
 // real one, in the same terms of stands, lanes and instants, and without the checks' own helpers.
@@ -349,6 +360,10 @@ spec fn meet(timing: Timing, kind: Clash, a: Flight, b: Flight, at: Int) -> Bool
     :neighbor => crowds(timing, a, b, at) or crowds(timing, b, a, at)
     :pushback_lane => any lane in a.stand.lanes {
       is_backing_out(timing, a, lane, at) and is_backing_out(timing, b, lane, at)
+    }
+    :taxi_lane => any lane in a.stand.lanes {
+      (is_taxiing_in(timing, a, lane, at) and is_backing_out(timing, b, lane, at))
+        or (is_backing_out(timing, a, lane, at) and is_taxiing_in(timing, b, lane, at))
     }
   }
 }

@@ -159,12 +159,23 @@ fn least_lateness(blocked: [Blocked]) -> Lateness {
     }
   }
 
+  // The arrival runs into the ranges for taxiing in, and the departure into the rest.
+  arriving = blocked.filter(range => range.phase is :taxiing_in).sorted_by(range => range.above)
+  departing =
+    blocked.filter(range => range.phase is not :taxiing_in).sorted_by(range => range.above)
   var wait: Shift = 0, delay: Shift = 0
-  for range in blocked.sorted_by(range => range.above) {
-    if range.above >= delay { break }
-    if range.phase is :on_stand { wait = max(wait, range.below) }
-    delay = max(delay, range.below)
+  var next_arriving: Size = 0, next_departing: Size = 0
+  loop {
+    if arriving.get(next_arriving) is some(range) and range.above < wait {
+      wait = max(wait, range.below)
+      delay = max(delay, wait)
+      next_arriving += 1
+    } else if departing.get(next_departing) is some(range) and range.above < delay {
+      if range.phase is :on_stand { wait = max(wait, range.below) }
+      delay = max(delay, range.below)
+      next_departing += 1
+    } else {
+      return Lateness { wait, delay }
+    }
   }
-
-  Lateness { wait, delay }
 }

@@ -121,6 +121,7 @@ spec fn rule_of(conflict: Conflict) -> Str {
     :clash(:overlapping_stand, _) => "overlapping_stand"
     :clash(:neighbor, _) => "neighbor"
     :clash(:pushback_lane, _) => "pushback_lane"
+    :clash(:taxi_lane, _) => "taxi_lane"
   }
 }
 

@@ -313,6 +313,85 @@ test "`max_delay_minutes` is null, or a whole number from 0 to 1440" {
   expect reply_to(late_af12(`,"max_delay_minutes":null,"now":null`)) == reply_to(late_af12())
 }
 
+// Asks about the example plan, with three minutes to taxi in.
+fn ask_taxiing(datagram: Str) -> Answer { ask_with_plan(sample.with_taxi_in("3"), datagram) }
+
+fn zz1(stand: Str, arrival: Str, departure: Str, more: Str = "") -> Text {
+  request("ZZ1", stand, arrival, departure, new_flight + more)
+}
+
+test "a flight can't taxi in along a lane while another pushes back into it" {
+  reply = ask_taxiing(zz1("11", "07:33", "08:33"))
+  expect json.encode(reply.conflicts)
+    == `[{"rule":"taxi_lane","flight":"AF12","stand":"10L",`
+      + `"arrival":"2027-01-07T06:30:00Z","departure":"2027-01-07T07:30:00Z"}]`
+  expect not reply.fits and reply.times() == "07:30-08:30 or 07:38-08:38"
+  expect reply.trades() == ["14, and KL07 to 11"]
+}
+
+test "a flight may arrive just as a pushback begins, or begin to taxi in just as it ends" {
+  (arrival, expected) = each(
+    ("07:30:00", ""),
+    ("07:30:00.001", "taxi_lane AF12"),
+    ("07:37:59.999", "taxi_lane AF12"),
+    ("07:38:00", ""),
+  )
+  expect ask_taxiing(zz1("11", "07:33", "08:33").replace("07:33:00", arrival)).summary() == expected
+}
+
+test "a flight can't push back into a lane while another taxis in along it" {
+  // EK29 taxis in from 07:57 to 08:00.
+  expect ask_taxiing(zz1("11", "07:00", each("07:52", "08:00"))).fits
+  expect ask_taxiing(zz1("11", "07:00", each("07:53", "07:59"))).summary() == "taxi_lane EK29"
+  expect ask_taxiing(zz1("11", "07:00", "07:55")).times() == "06:57-07:52 or 07:05-08:00"
+}
+
+test "a flight may taxi in on another lane, behind another flight, or during its planned pushback" {
+  expect ask_taxiing(zz1("12", "07:33", "08:33").replace("passport_control", "domestic")).fits
+  expect ask_taxiing(zz1("11", "06:31", "07:15")).fits
+  expect ask_taxiing(request("AF12", "11", "07:33", "08:33")).fits
+}
+
+test "`taxi_lane` reaches a combined stand, and follows any other conflict with that flight" {
+  (stand, expected, later) = each(
+    ("11", "taxi_lane EK29", "10:08-11:08"),
+    ("10R", "overlapping_stand EK29, taxi_lane EK29", "10:15-11:15"),
+  )
+  reply = ask_taxiing(zz1(stand, "10:04", "11:04"))
+  expect reply.summary() == expected and reply.later?.summary() == later
+}
+
+test "there's no `taxi_lane` if taxiing in or pushing back takes no time" {
+  for plan in [
+    sample.with_taxi_in("0"),
+    sample.with_taxi_in("null"),
+    sample.plan_json,
+    sample.with_taxi_in("10").replace(`"pushback_minutes": 5`, `"pushback_minutes": 0`),
+  ] {
+    expect ask_with_plan(plan, zz1("11", "07:33", "08:33")).fits
+    expect ask_with_plan(plan, zz1("11", "07:00", "07:58")).fits
+  }
+}
+
+test "a flight that's taxiing in doesn't block its stand or limit its neighbors, and hasn't parked" {
+  expect ask_taxiing(zz1("10R", "10:15", "11:00")).fits
+  expect ask_taxiing(request("BA85", "11", "10:15", "11:00")).fits
+  reply = ask_taxiing(zz1("11", "07:33", "08:33", now_is("07:32")))
+  expect reply.times() == "none or 07:38-08:38"
+}
+
+test "an option waits for another's pushback, unless the flight has parked" {
+  expect ask_taxiing(zz1("11", "07:33", "08:33", search(5))).places() == ["11 07:38-08:38"]
+  expect ask_taxiing(zz1("11", "07:33", "08:33", search(4))).places().is_empty()
+  expect ask_taxiing(zz1("11", "07:33", "08:33", search(60) + now_is("07:34"))).places().is_empty()
+}
+
+test "an option is held while another taxis in, even if it couldn't have arrived any later" {
+  // To depart at 08:00 without a hold, it would have to taxi in during AF12's pushback.
+  reply = ask_taxiing(zz1("11", "07:29", "07:55", search(5)))
+  expect reply.places() == ["11 07:29-08:00"] and reply.later?.summary() == "07:38-08:04"
+}
+
 test "a request can change the aircraft, or describe a flight that isn't in the plan" {
   expect ask("AF12", "14", "20:00", "21:00", `,"size":"D"`).summary() == "too_large"
   expect ask("ZZ1", "12", "20:00", "21:00", `,"size":"D","arrival_route":"domestic"`).fits
