@@ -8,6 +8,7 @@ import ./protocol
 data Airport is Json {
   buffer_minutes: Int,
   pushback_minutes: Int,
+  taxi_in_minutes: Int? = none,
   stands: List<Stand>,
   neighbor_limits: List<Limit>,
   pushback_lanes: List<Lane>,
@@ -49,6 +50,16 @@ fn Airport.backing_out(self, visit: Visit) -> List<Int> {
   minutes(visit.departure, visit.departure + 1m * @pushback_minutes)
 }
 
+fn Airport.taxiing_in(self, visit: Visit) -> List<Int> {
+  minutes(visit.arrival - 1m * (@taxi_in_minutes else 0), visit.arrival)
+}
+
+fn Airport.share_lane(self, a: Visit, b: Visit) -> Bool {
+  @pushback_lanes.any(lane => {
+    [a, b].all(visit => @ground(visit).any(name => lane.stands.has(name)))
+  })
+}
+
 fn Airport.crowds(self, wide: Visit, beside: Visit) -> Bool {
   @neighbor_limits.any(limit => {
     @ground(wide).has(limit.stand)
@@ -72,13 +83,10 @@ fn Airport.rules_broken(self, a: Visit, b: Visit) -> List<Text> {
     }
   }
 
-  if meet(@backing_out(a), @backing_out(b)) {
-    share_lane = @pushback_lanes.any(lane => {
-      [a, b].all(visit => @ground(visit).any(name => lane.stands.has(name)))
-    })
+  if meet(@backing_out(a), @backing_out(b)) and @share_lane(a, b) { rules.push("pushback_lane") }
 
-    if share_lane { rules.push("pushback_lane") }
-  }
+  cross = meet(@taxiing_in(a), @backing_out(b)) or meet(@taxiing_in(b), @backing_out(a))
+  if cross and @share_lane(a, b) { rules.push("taxi_lane") }
 
   rules
 }
@@ -346,4 +354,42 @@ test "searches match the model's, with and without `now`" {
   }
 
   expect seen.size == 4 and seen.all((_, count) => count >= 5)
+}
+
+// Most stands share a lane, so that clearing one flight's way often runs into another's.
+fn airport_with_taxiing(edit rng: random.Rng) -> Airport {
+  var airport = random_airport(edit rng)
+  airport.taxi_in_minutes = rng.below(7)
+  airport.pushback_lanes.push(Lane {
+    name: "busy",
+    stands: stand_names.filter(_ => rng.below(4) > 0),
+  })
+
+  airport
+}
+
+test "replies and searches match the model's when flights take time to taxi in" {
+  var seen = Map<Text, Int>()
+  for seed in 0..2_000 {
+    var rng = random.new(u64(seed))
+    airport = airport_with_taxiing(edit rng)
+    visit = random_visit(edit rng, "F0")
+    now: Moment? = if seed % 3 > 0 { none } else { visit.arrival + 1m * (rng.below(8) - 4) }
+    extras = Extras { max_delay_minutes: rng.below(20), now }
+    reply = ask_and_compare(airport, visit, extras)
+    plain = ask(Airport { ..airport, taxi_in_minutes: none }, visit, extras)
+    if reply.fits != plain.fits { seen.increment("no longer fits") }
+    if not plain.fits and reply.earlier != plain.earlier { seen.increment("earlier moved") }
+    if not plain.fits and reply.later != plain.later { seen.increment("later moved") }
+    if reply.swaps.size < plain.swaps.size { seen.increment("lost a swap") }
+    if reply.swaps.size > plain.swaps.size { seen.increment("gained a swap") }
+    for Place { stand, departure, .. } in reply.options else [] {
+      arrival = visit.arrival + (departure - visit.departure)
+      if not airport.conflicts(Visit { ..visit, stand, arrival, departure }).is_empty() {
+        seen.increment("only a hold would do")
+      }
+    }
+  }
+
+  expect seen.size == 6 and seen.all((_, count) => count >= 5)
 }
