@@ -55,8 +55,6 @@ table clashing_phase(kind: Clash, phase: Phase) -> Phase? {
 // A stretch of time that includes its start but not its end.
 data Period { start: Int, end: Int }
 
-fn Period.is_empty(self) -> Bool { @start == @end }
-
 fn period_of(timing: Timing, phase: Phase, stay: Stay) -> Period {
   match phase {
     :taxiing_in => Period { start: stay.arrival - timing.taxi_in, end: stay.arrival }
@@ -88,7 +86,6 @@ pub spec fn Blocked.rules_out(self, wait: Int, delay: Int) -> Bool {
 fn blocked_by(timing: Timing, kind: Clash, phase: Phase, stay: Stay, other: Stay) -> Blocked? {
   ours = period_of(timing, phase, stay)
   theirs = period_of(timing, try clashing_phase(kind, phase), other)
-  if ours.is_empty() or theirs.is_empty() { return none }
   Blocked { phase, above: theirs.start - ours.end, below: theirs.end - ours.start }
 }
 
@@ -101,11 +98,30 @@ fn could_meet(timing: Timing, kind: Clash, stay: Stay, max_delay: Gap, other: St
   })
 }
 
+// Taxiing in and pushing back can only meet if both take time.
+fn can_occur(timing: Timing, kind: Clash) -> Bool {
+  kind is not :taxi_lane or (timing.taxi_in > 0 and timing.pushback > 0)
+}
+
 fn clash(timing: Timing, kind: Clash, a: Flight, b: Flight) -> Bool {
-  could_meet(timing, kind, a.stay, max_delay: 0, b.stay) and clash_in_space(kind, a, b)
+  can_occur(timing, kind)
+    and could_meet(timing, kind, a.stay, max_delay: 0, b.stay)
+    and clash_in_space(kind, a, b)
+}
+
+// Whether every phase of the first stay is over by the time that any of the second's begins.
+fn is_over_before(timing: Timing, first: Stay, second: Stay) -> Bool {
+  first.departure + max(timing.buffer, timing.pushback) <= second.arrival - timing.taxi_in
 }
 
 pub fn clash_at_all(timing: Timing, a: Flight, b: Flight) -> Bool {
+  claim result == Clash.all.any(kind => clash(timing, kind, a, b))
+
+  // A search for swaps asks this of every flight for every stand, and most are hours apart.
+  if is_over_before(timing, a.stay, b.stay) or is_over_before(timing, b.stay, a.stay) {
+    return false
+  }
+
   Clash.all.any(kind => clash(timing, kind, a, b))
 }
 
@@ -174,7 +190,7 @@ pub fn blocked_shifts(plan: Plan, flight: Flight) -> List<Blocked> {
   var ranges = List<Blocked>()
   for other in plan.flights {
     for kind in Clash.all {
-      if not clash_in_space(kind, flight, other) { continue }
+      if not (can_occur(plan.timing, kind) and clash_in_space(kind, flight, other)) { continue }
       for phase in Phase.all {
         if blocked_by(plan.timing, kind, phase, flight.stay, other.stay) is some(range) {
           ranges.push(range)
@@ -236,7 +252,9 @@ pub fn within_reach(plan: Plan, groups: [List<Flight>], flight: Flight, max_dela
       }
     }
 
-    kinds = Clash.all.filter(kind => clash_in_space(kind, flight, group[0]))
+    kinds = Clash.all.filter(
+      kind => can_occur(plan.timing, kind) and clash_in_space(kind, flight, group[0])
+    )
     if kinds.is_empty() { continue }
     flights += group.filter(other => {
       kinds.any(kind => could_meet(plan.timing, kind, flight.stay, max_delay, other.stay))
