@@ -89,7 +89,7 @@ fn blocked_by(timing: Timing, kind: Clash, phase: Phase, stay: Stay, other: Stay
   Blocked { phase, above: theirs.start - ours.end, below: theirs.end - ours.start }
 }
 
-// Whether the times could clash, if the first stay departed up to `max_delay` late.
+// Whether the times could clash, if the first stay began and ended up to `max_delay` late.
 fn could_meet(timing: Timing, kind: Clash, stay: Stay, max_delay: Gap, other: Stay) -> Bool {
   Phase.all.any(phase => {
     blocked_by(timing, kind, phase, stay, other) is some(range)
@@ -179,27 +179,52 @@ pub fn pass_together(plan: Plan, a: Flight, b: Flight) -> Bool {
 pub fn blocked_shifts(plan: Plan, flight: Flight) -> List<Blocked> {
   claim every stay: Stay {
     passes(plan, Flight { ..flight, stay })
-      == (suits_stand(flight) and every range in result {
-        not range.rules_out(
-          stay.arrival - flight.stay.arrival,
-          stay.departure - flight.stay.departure,
-        )
-      })
+      == (suits_stand(flight) and avoids(result, flight.stay, stay))
   }
 
   var ranges = List<Blocked>()
-  for other in plan.flights {
-    for kind in Clash.all {
-      if not (can_occur(plan.timing, kind) and clash_in_space(kind, flight, other)) { continue }
-      for phase in Phase.all {
-        if blocked_by(plan.timing, kind, phase, flight.stay, other.stay) is some(range) {
-          ranges.push(range)
+  for at, other in plan.flights {
+    invariant every stay: Stay {
+      avoids(ranges, flight.stay, stay) == every done in plan.flights[..at] {
+        every kind: Clash {
+          not clash(plan.timing, kind, Flight { ..flight, stay }, done)
         }
       }
+    }
+
+    spec before = ranges
+    for count, kind in Clash.all {
+      invariant every stay: Stay {
+        avoids(ranges, flight.stay, stay)
+          == (avoids(before, flight.stay, stay) and every done in Clash.all[..count] {
+            not clash(plan.timing, done, Flight { ..flight, stay }, other)
+          })
+      }
+
+      if not (can_occur(plan.timing, kind) and clash_in_space(kind, flight, other)) { continue }
+      add_blocked(edit ranges, plan.timing, kind, flight.stay, other.stay)
     }
   }
 
   ranges
+}
+
+fn add_blocked(edit ranges: List<Blocked>, timing: Timing, kind: Clash, stay: Stay, other: Stay) {
+  claim every moved: Stay {
+    avoids(ranges, stay, moved)
+      == (avoids(old ranges, stay, moved) and not could_meet(timing, kind, moved, 0, other))
+  }
+
+  for phase in Phase.all {
+    if blocked_by(timing, kind, phase, stay, other) is some(range) { ranges.push(range) }
+  }
+}
+
+// Whether none of the ranges stops `stay` from being changed to `moved`.
+spec fn avoids(ranges: [Blocked], stay: Stay, moved: Stay) -> Bool {
+  every range in ranges {
+    not range.rules_out(moved.arrival - stay.arrival, moved.departure - stay.departure)
+  }
 }
 
 // Whether the groups hold the plan's flights but the named one, each with one stand and one size.
@@ -227,13 +252,15 @@ pub fn group_others(plan: Plan, name: Name) -> List<List<Flight>> {
 }
 
 // The plan with only those flights that this one could clash with, if it left up to `max_delay`
-// late.
+// late and stayed at least as long.
 pub fn within_reach(plan: Plan, groups: [List<Flight>], flight: Flight, max_delay: Gap) -> Plan {
   proved require are_others(groups, plan, flight.name)
 
   claim every stay: Stay {
-    if stay.arrival >= flight.stay.arrival
-        and 0 <= stay.departure - flight.stay.departure <= max_delay {
+    if 0
+        <= stay.arrival - flight.stay.arrival
+        <= stay.departure - flight.stay.departure
+        <= max_delay {
       passes(result, Flight { ..flight, stay }) == passes(plan, Flight { ..flight, stay })
     }
   }
@@ -244,7 +271,8 @@ pub fn within_reach(plan: Plan, groups: [List<Flight>], flight: Flight, max_dela
     invariant every done in groups[..at] {
       every other in done {
         every kind: Clash {
-          if clash_in_space(kind, flight, other)
+          if can_occur(plan.timing, kind)
+              and clash_in_space(kind, flight, other)
               and could_meet(plan.timing, kind, flight.stay, max_delay, other.stay) {
             flights.has(other)
           }
@@ -342,6 +370,23 @@ spec fn is_taxiing_in(timing: Timing, flight: Flight, lane: Name, at: Int) -> Bo
   flight.stand.lanes.has(lane) and 0 < flight.stay.arrival - at <= timing.taxi_in
 }
 
+// **Taxiing in.** A flight that fits never taxis in along a lane while another is backing into it,
+// or backs into one while another is taxiing in.
+pub proof fn way_in_stays_clear(
+  plan: Plan,
+  arriving: Flight,
+  leaving: Flight,
+  lane: Name,
+  at: Int,
+) {
+  require arriving.name != leaving.name
+  require is_taxiing_in(plan.timing, arriving, lane, at),
+    is_backing_out(plan.timing, leaving, lane, at)
+
+  claim if plan.flights.has(leaving) { find(plan, arriving).has(:clash(:taxi_lane, leaving)) }
+  claim if plan.flights.has(arriving) { find(plan, leaving).has(:clash(:taxi_lane, arriving)) }
+}
+
 // ## That nothing is wrongly refused
 // Checks that refused every flight would meet the claims above. These say that each conflict is a
 // real one, in the same terms of stands, lanes and instants, and without the checks' own helpers.
@@ -387,16 +432,29 @@ spec fn meet(timing: Timing, kind: Clash, a: Flight, b: Flight, at: Int) -> Bool
 }
 
 // **Real clashes.** A clash names another flight of the plan, and at some instant the two would
-// need one stand, break a limit between neighbors, or back into one lane, as its kind says.
+// need one stand, break a limit between neighbors, or need one lane, as its kind says.
 pub proof fn clashes_are_real(plan: Plan, flight: Flight, other: Flight, kind: Clash) {
   require find(plan, flight).has(:clash(kind, other))
 
   claim plan.flights.has(other) and other.name != flight.name
   claim any at: Int { meet(plan.timing, kind, flight, other, at) }
 
-  // They meet as soon as the later of them has arrived, or has begun to back out.
-  both_parked = max(flight.stay.arrival, other.stay.arrival)
-  both_leaving = max(flight.stay.departure, other.stay.departure)
-  at = if kind is :pushback_lane { both_leaving } else { both_parked }
+  // They meet as soon as the later of them has arrived, or has entered the lane.
+  at = match kind {
+    :same_stand | :overlapping_stand | :neighbor => max(flight.stay.arrival, other.stay.arrival)
+    :pushback_lane => max(flight.stay.departure, other.stay.departure)
+    :taxi_lane => max(
+      max(flight.stay.arrival, other.stay.arrival) - plan.timing.taxi_in,
+      min(flight.stay.departure, other.stay.departure),
+    )
+  }
+
   prove meet(plan.timing, kind, flight, other, at)
+}
+
+// **No taxiing.** If taxiing in or backing out takes no time, then only the other checks decide.
+pub proof fn taxi_lane_takes_time(plan: Plan, flight: Flight, other: Flight) {
+  require plan.timing.taxi_in == 0 or plan.timing.pushback == 0
+
+  claim not find(plan, flight).has(:clash(:taxi_lane, other))
 }

@@ -166,6 +166,12 @@ fn least_lateness(blocked: [Blocked]) -> Lateness {
   var wait: Shift = 0, delay: Shift = 0
   var next_arriving: Size = 0, next_departing: Size = 0
   loop {
+    invariant 0 <= wait <= delay
+    invariant every range in arriving[..next_arriving] { range.below <= wait }
+    invariant every range in departing[..next_departing] {
+      range.below <= if range.phase is :on_stand { wait } else { delay }
+    }
+
     if arriving.get(next_arriving) is some(range) and range.above < wait {
       wait = max(wait, range.below)
       delay = max(delay, wait)
