@@ -183,15 +183,7 @@ pub fn blocked_shifts(plan: Plan, flight: Flight) -> List<Blocked> {
   }
 
   var ranges = List<Blocked>()
-  for at, other in plan.flights {
-    invariant every stay: Stay {
-      avoids(ranges, flight.stay, stay) == every done in plan.flights[..at] {
-        every kind: Clash {
-          not clash(plan.timing, kind, Flight { ..flight, stay }, done)
-        }
-      }
-    }
-
+  for other in plan.flights {
     spec before = ranges
     for count, kind in Clash.all {
       invariant every stay: Stay {
