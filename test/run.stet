@@ -57,6 +57,18 @@ fn ask(port: net.Port, stand: Str, from: Int, to: Int, size: Size = 0, more: Str
   exchange(port, "\{\"token\":\"{token}\",{members}}".pad_end(size))
 }
 
+// Returns the first answer that isn't marked as stale.
+fn replace_plan(port: net.Port, plan: Str) -> json.Doc {
+  io.save("plan.json", plan)
+  for _ in 0..=100 {
+    reply = ask(port, "S0", 150, 390)
+    if not reply.at("stale_plan").bool() { return reply }
+    _ = tasks.sleep(200ms)
+  }
+
+  panic("the new plan wasn't read")
+}
+
 fn timed<E>(label: Str, work: fn() fails E) {
   start = Clock.monotonic()
   work()
@@ -109,17 +121,19 @@ fn main() {
     if reply.at("options").items().count() != 0 { panic("no stand is free for a month") }
   })
 
-  io.save("plan.json", hub_plan(1))
-  for attempt in 0..=100 {
-    reply = ask(port, "S0", 150, 390)
-    if not reply.at("stale_plan").bool() {
-      if not reply.at("fits").bool() { panic("the old plan was taken for the current one") }
-      break
-    }
+  // A day's taxiing meets a pushback until a day after the lane's last one, on its third stand.
+  _ = replace_plan(port, `{"taxi_in_minutes":1440,` + hub_plan(flights_per_stand)[1..])
+  timed("the longest search, with the longest taxi in", () => {
+    last_pushback_end = (flights_per_stand - 1) * 360 + 20 + 240 + 5
+    reply = ask(port, "S299", last_pushback_end, last_pushback_end + 60, more: longest_search)
+    if reply.at("conflicts").item(0).at("rule").text() != "taxi_lane" { panic("wrong conflict") }
+    first = reply.at("options").item(0)
+    if first.at("arrival").decode<Moment>() != at(last_pushback_end + 1440) { panic("wrong wait") }
+    if reply.at("options_left_out").int() != stand_count - 20 { panic("every lane clears") }
+  })
 
-    if attempt == 100 { panic("the new plan wasn't read") }
-    _ = tasks.sleep(200ms)
-  }
+  reply = replace_plan(port, hub_plan(1))
+  if not reply.at("fits").bool() { panic("the old plan was taken for the current one") }
 
   if exec.stop(server, :term, 10s) is not :exited(0) { panic("the server didn't stop cleanly") }
 }
