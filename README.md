@@ -53,7 +53,7 @@ An optional field that's `null` counts as left out.
 
 | In a reply | |
 |-|-|
-| `conflicts` | Each `rule` is `too_large`, `no_arrival_route`, `same_stand`, `overlapping_stand`, `neighbor` or `pushback_lane`. The last four name the other flight. |
+| `conflicts` | Each `rule` is `too_large`, `no_arrival_route`, `same_stand`, `overlapping_stand`, `neighbor`, `pushback_lane` or [`taxi_lane`](#taxiing-in). The last five name the other flight. |
 | `earlier`, `later` | The nearest workable stays of the same length on the proposed stand. They're left out if the flight fits, or if no time would do. |
 | `swaps` | The flight goes to `stand`, and `other_flight` goes to `other_stand`, which is either the proposed stand or the one that the flight had in the plan. If either would do, both are listed. |
 | `options` | What a search found, whether or not the flight fits. It's given even if it's empty, but only for a search. |
@@ -82,7 +82,7 @@ print(json.dumps(send(request)["options"]))
 
 A stay on a stand will do if:
 - It passes every check, with no other flight moved.
-- It arrives no earlier than requested. The aircraft may wait for the stand.
+- It arrives no earlier than requested. The aircraft may wait for the stand or its lanes.
 - It lasts at least as long as requested. The aircraft may be held on the stand until its lane is
   clear. The hold is part of the stay, and the buffer follows it.
 - It departs at most `max_delay_minutes` after the requested departure.
@@ -111,9 +111,10 @@ why and answers from the last good one, with `stale_plan` set.
 |-|-|
 | `buffer_minutes` | How long a flight still blocks its stand, and limits its neighbors, after it departs. |
 | `pushback_minutes` | How long it holds its stand's lanes, from its departure. |
+| `taxi_in_minutes` | Optional. How long it [taxis in](#taxiing-in) along those lanes, ending at its arrival. A whole number from 0 to 1440, which counts as 0 if it's left out or `null`. |
 | `stands` | `max_size` is an ICAO letter from `A` to `F`. `arrival_routes` lists `domestic`, `passport_control`, both or neither. A combined stand lists its smaller ones in `combines`. |
 | `neighbor_limits` | While `stand` has an aircraft of `from_size` or larger, `neighbor` takes nothing over `neighbor_max_size`. Leave that out to close the neighbor. |
-| `pushback_lanes` | The stands that back into each lane. |
+| `pushback_lanes` | The stands that back into each lane, and are reached along it. |
 | `flights` | Each has its own `name`, so add the date to a daily one, as in `BA85/07JAN`. Its `arrival_route` may also be `no_passengers`, which suits any stand. |
 
 A name is 1 to 32 letters, digits or any of `- _ . / :`, and case matters.
@@ -127,6 +128,16 @@ A plan is invalid if one `combines` list, or one lane's `stands`, names a stand 
 reason names the combined stand or the lane, and the repeated stand. A list may have one stand or
 none, and a stand may be in several lanes and in several combined stands.
 
+## Taxiing in
+Two flights have a `taxi_lane` conflict if, at any instant, one is taxiing in along a lane that the
+other is pushing back into. It's reported whichever of the two is asked about, after any other
+conflicts between them. With `"taxi_in_minutes": 3` in the example plan, AF12's pushback from 07:30
+to 07:35 lets a flight arrive on 11 at 07:30 or at 07:38, but not in between.
+
+- Two flights may taxi in together, one behind the other.
+- If `taxi_in_minutes` or `pushback_minutes` is 0, there's no such conflict.
+- A flight that's taxiing in doesn't yet block its stand or limit its neighbors, and hasn't parked.
+
 ## What's proved
 These hold for every plan and request.
 
@@ -135,6 +146,8 @@ These hold for every plan and request.
   blocks each of its smaller stands for the whole stay and the buffer.
 - A flight that fits isn't too large, has its passengers' route, breaks no limit between neighbors,
   and never backs into a lane while another flight does.
+- A flight that fits never taxis in along a lane while another is pushing back into it, or pushes
+  back into one while another is taxiing in. If either takes no time, there's no `taxi_lane`.
 - Nothing is wrongly refused. Each conflict is a stand that really is too small or lacks the route,
   or a flight that at some instant would need the same ground or lane, or break a limit.
 - If one planned flight has a conflict with another, the other has the same conflict with it. (A
@@ -185,13 +198,13 @@ time or memory that a request takes.
   byte-order mark changes no answer or refusal.
 - Which values of `now` and `max_delay_minutes` are refused, and that `null` counts as left out.
 - The order of a reply's conflicts, and that none is listed twice. Replies are compared with a
-  minute-by-minute model on 7,000 random airports.
+  minute-by-minute model on 9,000 random airports.
 - That the largest reply fits in a datagram, and that a whole request is long enough to get a token.
 - That a new plan is taken up within a few seconds, that a restart ends the old tokens, and the exit
   codes.
-- Speed. With 300 stands and 36,000 flights, an answer with suggestions takes about 40 ms, and up
-  to half a second if most stands offer a swap or the stay lasts a month. A search of 1440 minutes
-  adds about 30 ms, or up to 300 ms if all the stands share one lane. Requests are worked out one at
-  a time. test/run.stet prints such times, but sets no close limit on them.
+- Speed. With 300 stands and 36,000 flights, an answer with suggestions takes 10 to 40 ms, and up
+  to half a second if the stay lasts a month. A search of 1440 minutes adds up to 30 ms, or up to
+  350 ms if all the stands share one lane. Requests are worked out one at a time. test/run.stet
+  prints such times, but sets no close limit on them.
 
 The limits on names, times and minutes are checked at run time, as a plan or a request is read.
