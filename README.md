@@ -139,7 +139,9 @@ to 07:35 lets a flight arrive on 11 at 07:30 or at 07:38, but not in between.
 - A flight that's taxiing in doesn't yet block its stand or limit its neighbors, and hasn't parked.
 
 ## What's proved
-These hold for every plan and request.
+These hold for every plan and request. They cover only what the plan says, so another planner's
+choice doesn't count until it's in the plan. A limit or a lane that names only a combined stand
+isn't checked for its smaller stands.
 
 **The checks**
 - A flight that fits never needs a stand that another is blocking. An aircraft on a combined stand
@@ -147,7 +149,8 @@ These hold for every plan and request.
 - A flight that fits isn't too large, has its passengers' route, breaks no limit between neighbors,
   and never backs into a lane while another flight does.
 - A flight that fits never taxis in along a lane while another is pushing back into it, or pushes
-  back into one while another is taxiing in. If either takes no time, there's no `taxi_lane`.
+  back into one while another is taxiing in. If `taxi_in_minutes` or `pushback_minutes` is 0,
+  there's no `taxi_lane`.
 - Nothing is wrongly refused. Each conflict is a stand that really is too small or lacks the route,
   or a flight that at some instant would need the same ground or lane, or break a limit.
 - If one planned flight has a conflict with another, the other has the same conflict with it. (A
@@ -155,19 +158,22 @@ These hold for every plan and request.
 
 **The suggestions**
 - Once a suggested swap is made, both flights pass every check. A swap changes only their stands.
-- For a flight that doesn't fit, every trade of stands with a flight that would be in its way is
-  found, if both would then pass and `now` allows it. In a trade it gets the proposed stand or the
-  other's, and the other gets its proposed or its planned one. The one for the proposed stand is
-  first, and the rest follow the plan's order of stands. (A reply lists only the first 100.)
-- A suggested time passes every check, and no nearer one in that direction does. For a flight that
-  doesn't fit, a time is found whenever there is one that `now` allows.
+- For a flight that doesn't fit, every swap with a flight that would be in its way is found, if both
+  would then pass and `now` allows it. The flight gets the proposed stand or the other's. The other
+  gets the proposed stand, or the one that the first had in the plan.
+- A swap that gives the flight its proposed stand is first, and the rest follow the plan's order of
+  stands. (A reply lists only the first 100.)
+- `earlier` and `later` pass every check. For a flight that doesn't fit, each is the nearest such
+  stay of the same length on the proposed stand, and is found if there's one that `now` allows.
 - Every option passes every check. It never arrives earlier or stays for less time than requested,
   or departs later than the search allows.
-- Each stand where a stay would do has exactly one option. No stay that would do there departs
-  before it, or departs with it and arrives sooner. The options are in the order given above. (A
-  reply lists the first 20, and counts the rest.)
+- A stand has exactly one option if a stay would do there and `now` allows it. No such stay departs
+  before the option, or departs with it and arrives sooner. The options are in the order given
+  above. (A reply lists the first 20, and counts the rest.)
 - With `now`, no swap, time or option changes a parked aircraft's stand or arrival, or has any other
-  aircraft arrive before `now`.
+  aircraft arrive before `now`. A suggestion may still begin to taxi in, or depart, before `now`.
+  The flight that's asked about is taken to park where and when the request says, so a swap may give
+  away the stand where the plan has it parked.
 
 **From the file and the request to the reply**
 - A plan that's accepted has just the stands, flights, lanes, limits and minutes that its file does.
@@ -176,20 +182,23 @@ These hold for every plan and request.
 - The flight that's checked is the one that the request describes, with the request's `now` and
   `max_delay_minutes`. A well-formed request is refused only for times that are out of order, an
   unknown stand, or a new flight without its size and route.
-- A reply's JSON has the request's `id`, and the very conflicts, times, swaps and options that were
-  found, with a count of any that it leaves out. Every search gets `options`, and nothing else does.
+- A reply's JSON has the very conflicts, times, swaps and options that were found, with a count of
+  any that it leaves out. Every search gets `options`, and nothing else does.
 - In an answer or a refusal, `stale_plan` is false exactly when the file, read for that request,
   has the very bytes that the reply's plan came from.
 - A request gets at most one datagram back, and only its sender does. It's a `token_needed` reply,
   or nothing, unless the request has the token for that address.
-- A `token_needed` reply is never larger than its request. It holds the request's `id` and the
-  sender's token, and nothing else of the server's key or the plan.
+- A `token_needed` reply is never larger than its request. It holds the sender's token, and nothing
+  else of the server's key or the plan.
+- Every reply has the `id` that was read from its request.
 - The server's own code never overflows or reads out of range.
 
 **Where the proofs stop.** They begin with what the JSON library decodes, and end with the bytes
-that are handed to the socket. They rely on Stet's libraries and on the operating system, and they
-take the table of wingspans as given. Nothing proves that a token is hard to guess, or limits the
-time or memory that a request takes.
+that are handed to the socket. Receiving a datagram, and reading its `id` and `token`, are only
+tested. So is refusing a plan whose lane or limit misspells a stand, which would otherwise turn that
+check off. The proofs rely on Stet's libraries and on the operating system, and they take the table
+of wingspans as given. Nothing proves that a token is hard to guess, or limits the time or memory
+that a request takes.
 
 ## What's only tested
 - That a valid plan is accepted and one that makes no sense is refused, the names of the JSON's
