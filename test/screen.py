@@ -1,6 +1,7 @@
 #!/usr/bin/env python3
 # Runs README.md's sample screen against the built server, since people copy it.
-import contextlib, io, os, pathlib, re, signal, subprocess, threading, unittest
+import contextlib, io, json, os, pathlib, random, re, signal, socket, subprocess, threading
+import unittest
 
 project = pathlib.Path(__file__).resolve().parent.parent
 server_port = int(os.environ["PORT"])
@@ -18,6 +19,29 @@ def start_screen(port):
 def ask(sample, stand):
     """Asks about AF12 on this stand, from 07:00 to 08:30."""
     return sample["send"]({**sample["request"], "stand": stand})
+
+
+class EchoingNetwork:
+    """Relays to the server. Before each reply, it delivers any earlier ones again, in any order."""
+
+    def __init__(self, rng):
+        self.rng = rng
+        self.replies = []
+        self.front = socket.socket(type=socket.SOCK_DGRAM)
+        self.front.bind(("127.0.0.1", 0))
+        self.port = self.front.getsockname()[1]
+        threading.Thread(target=self.relay, daemon=True).start()
+
+    def relay(self):
+        back = socket.socket(type=socket.SOCK_DGRAM)
+        back.connect(("127.0.0.1", server_port))
+        while True:
+            request, screen = self.front.recvfrom(65535)
+            late = self.rng.choices(self.replies, k=self.rng.randrange(4)) if self.replies else []
+            back.send(request)
+            self.replies.append(back.recv(65535))
+            for reply in late + self.replies[-1:]:
+                self.front.sendto(reply, screen)
 
 
 class SampleScreen(unittest.TestCase):
@@ -39,6 +63,17 @@ class SampleScreen(unittest.TestCase):
         self.assertTrue(ask(sample, "11")["fits"])
         conflicts = [(it["rule"], it["flight"]) for it in ask(sample, "10L")["conflicts"]]
         self.assertEqual(conflicts, [("overlapping_stand", "EK29")])
+
+    # A screen that restarts may get its old port, and so the replies to its last run's questions.
+    def test_every_question_gets_its_own_reply_whatever_comes_late(self):
+        rng = random.Random(1)
+        network = EchoingNetwork(rng)
+        for _run in range(30):
+            sample = start_screen(network.port)
+            with sample["screen"]:
+                for _question in range(rng.randrange(20)):
+                    shown = ask(sample, rng.choice(["10", "10L", "11", "12", "14", "unknown"]))
+                    self.assertEqual(shown, json.loads(network.replies[-1]))
 
 
 unittest.main()
