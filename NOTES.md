@@ -26,6 +26,7 @@
 12. I'm never told that a flight fits if it would taxi in along a lane while another flight is
     pushing back into it.
 13. A plan without `taxi_in_minutes` gets exactly the replies that the other checks alone give.
+14. README.md's sample screen shows only the reply to the question just asked.
 
 ## Other rules
 - The airport's own system keeps the plan, and a check reserves nothing. Two planners can both be

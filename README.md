@@ -13,25 +13,38 @@ There's no sign-in and no quota, so listen only on the planners' own network.
 
 ## Asking
 A request is one JSON object in one datagram, and so is its reply. If no reply comes, ask again.
-This asks what happens if AF12 leaves an hour late:
+
+A reply may come late, twice or out of order, and only its `reply_to` says which question it answers.
+So that it never shows a blocked stand as free, **every screen must**:
+- Give each question a new `id`. Don't reuse one even after a restart, as a counter from 1 would.
+- Show only the reply whose `reply_to` is the `id` of the question just asked. Drop any other, and
+  go on waiting.
+
+This screen asks what happens if AF12 leaves an hour late:
 
 ```python
-import json, socket
+import json, secrets, socket, time
 
 screen = socket.socket(type=socket.SOCK_DGRAM)
-screen.settimeout(2)
 
 def send(request):
-    screen.sendto(json.dumps(request).encode(), ("127.0.0.1", 9000))
-    return json.loads(screen.recv(65535))
+    question = {**request, "id": secrets.randbits(53)}
+    screen.sendto(json.dumps(question).encode(), ("127.0.0.1", 9000))
+    deadline = time.monotonic() + 2
+    while (seconds_left := deadline - time.monotonic()) > 0:
+        screen.settimeout(seconds_left)
+        reply = json.loads(screen.recv(65535))
+        if reply["reply_to"] == question["id"]:
+            return reply
+    raise TimeoutError
 
-request = {"id": 1, "flight": "AF12", "stand": "10L",
+request = {"flight": "AF12", "stand": "10L",
            "arrival": "2027-01-07T07:00:00Z", "departure": "2027-01-07T08:30:00Z"}
 request["token"] = send(request)["token"]
 print(json.dumps(send(request)))
 ```
 ```json
-{"reply_to": 1, "stale_plan": false, "fits": false,
+{"reply_to": 4815162342108815, "stale_plan": false, "fits": false,
  "conflicts": [{"rule": "overlapping_stand", "flight": "EK29", "stand": "10",
                 "arrival": "2027-01-07T08:00:00Z", "departure": "2027-01-07T10:00:00Z"}],
  "earlier": {"arrival": "2027-01-07T06:15:00Z", "departure": "2027-01-07T07:45:00Z"},
