@@ -383,13 +383,52 @@ test "a flight that's taxiing in doesn't block its stand or limit its neighbors,
 test "an option waits for another's pushback, unless the flight has parked" {
   expect ask_taxiing(zz1("11", "07:33", "08:33", search(5))).places() == ["11 07:38-08:38"]
   expect ask_taxiing(zz1("11", "07:33", "08:33", search(4))).places().is_empty()
-  expect ask_taxiing(zz1("11", "07:33", "08:33", search(60) + now_is("07:34"))).places().is_empty()
+  expect ask_taxiing(zz1("11", "07:33", "08:33", search(60) + now_is("07:34"))).places()
+    == ["11 07:33-08:33"]
 }
 
 test "an option is held while another taxis in, even if it couldn't have arrived any later" {
   // To depart at 08:00 without a hold, it would have to taxi in during AF12's pushback.
   reply = ask_taxiing(zz1("11", "07:29", "07:55", search(5)))
   expect reply.places() == ["11 07:29-08:00"] and reply.later?.summary() == "07:38-08:04"
+}
+
+test "a parked flight is held in spite of a conflict on its way in, which is still reported" {
+  reply = ask_taxiing(zz1("11", "07:33", "10:02", search(60) + now_is("09:50")))
+  expect reply.summary() == "pushback_lane EK29, taxi_lane AF12"
+  expect reply.places() == ["11 07:33-10:05"]
+  expect ask_taxiing(zz1("11", "07:33", "10:02", search(2) + now_is("09:50"))).places().is_empty()
+
+  // EK29 has yet to taxi in.
+  expect ask_taxiing(zz1("11", "07:33", "07:56", search(60) + now_is("07:40"))).places()
+    == ["11 07:33-08:00"]
+}
+
+test "a parked flight whose only conflict is over doesn't fit, but may stay as it is" {
+  reply = ask_taxiing(zz1("11", "07:33", "10:30", search(60) + now_is("09:50")))
+  expect not reply.fits and reply.places() == ["11 07:33-10:30"]
+}
+
+test "a conflict on a stand is over once the buffer ends, but the stand still has to suit" {
+  over = zz1("14", "07:50", "09:00", search(30) + now_is("07:55"))
+  reply = ask_with_plan(sample.plan_json, over)
+  expect reply.summary() == "same_stand KL07" and reply.places() == ["14 07:50-09:00"]
+
+  changed = each(over.replace("07:55:00", "07:54:59.999"), over.replace(`"C"`, `"D"`))
+  expect ask_with_plan(sample.plan_json, changed).places().is_empty()
+}
+
+test "a parked flight isn't held once either of the two pushbacks has ended" {
+  // EK29 pushes back from 10:00 to 10:05.
+  (departure, now, expected) = each(
+    ("10:02", "10:04", "10:05"),
+    ("10:02", "10:05", "10:02"),
+    ("10:02", "11:00", "10:02"),
+    ("09:57", "10:01:59.999", "10:05"),
+    ("09:57", "10:02", "09:57"),
+  )
+  reply = ask("ZZ1", "11", "09:00", departure, new_flight + search(120) + now_is(now))
+  expect reply.summary() == "pushback_lane EK29" and reply.places() == ["11 09:00-{expected}"]
 }
 
 test "a request can change the aircraft, or describe a flight that isn't in the plan" {
