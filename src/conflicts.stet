@@ -423,6 +423,19 @@ spec fn meet(timing: Timing, kind: Clash, a: Flight, b: Flight, at: Int) -> Bool
   }
 }
 
+// Whether the flight is in no other's way at `now`, or at any instant after it.
+pub spec fn is_clear_from(plan: Plan, flight: Flight, now: Int) -> Bool {
+  every other in plan.flights {
+    every kind: Clash {
+      every at: Int {
+        if other.name != flight.name and at >= now {
+          not meet(plan.timing, kind, flight, other, at)
+        }
+      }
+    }
+  }
+}
+
 // **Real clashes.** A clash names another flight of the plan, and at some instant the two would
 // need one stand, break a limit between neighbors, or need one lane, as its kind says.
 pub proof fn clashes_are_real(plan: Plan, flight: Flight, other: Flight, kind: Clash) {

@@ -40,7 +40,10 @@ fn minutes(from: Moment, to: Moment) -> List<Int> {
   List.filled_by((to - from).seconds() / 60, i => from.seconds() / 60 + i)
 }
 
-fn meet(a: [Int], b: [Int]) -> Bool { a.any(minute => b.has(minute)) }
+// With `since`, the minutes before then don't count.
+fn meet(a: [Int], b: [Int], since: Moment?) -> Bool {
+  a.any(minute => b.has(minute) and not (since is some(at) and minute * 60 < at.seconds()))
+}
 
 fn Airport.parked(self, visit: Visit) -> List<Int> {
   minutes(visit.arrival, visit.departure + 1m * @buffer_minutes)
@@ -69,11 +72,11 @@ fn Airport.crowds(self, wide: Visit, beside: Visit) -> Bool {
   })
 }
 
-fn Airport.rules_broken(self, a: Visit, b: Visit) -> List<Text> {
+fn Airport.rules_broken(self, a: Visit, b: Visit, since: Moment? = none) -> List<Text> {
   var rules = List<Text>()
   if a.name == b.name { return rules }
 
-  if meet(@parked(a), @parked(b)) {
+  if meet(@parked(a), @parked(b), since) {
     if a.stand == b.stand {
       rules.push("same_stand")
     } else if @ground(a).any(name => @ground(b).has(name)) {
@@ -83,15 +86,18 @@ fn Airport.rules_broken(self, a: Visit, b: Visit) -> List<Text> {
     }
   }
 
-  if meet(@backing_out(a), @backing_out(b)) and @share_lane(a, b) { rules.push("pushback_lane") }
+  if meet(@backing_out(a), @backing_out(b), since) and @share_lane(a, b) {
+    rules.push("pushback_lane")
+  }
 
-  cross = meet(@taxiing_in(a), @backing_out(b)) or meet(@taxiing_in(b), @backing_out(a))
+  cross =
+    meet(@taxiing_in(a), @backing_out(b), since) or meet(@taxiing_in(b), @backing_out(a), since)
   if cross and @share_lane(a, b) { rules.push("taxi_lane") }
 
   rules
 }
 
-fn Airport.conflicts(self, visit: Visit) -> List<Text> {
+fn Airport.conflicts(self, visit: Visit, since: Moment? = none) -> List<Text> {
   stand = @stand(visit.stand)
   var found = List<Text>()
   if visit.size > stand.max_size { found.push("too_large ") }
@@ -99,7 +105,9 @@ fn Airport.conflicts(self, visit: Visit) -> List<Text> {
     found.push("no_arrival_route ")
   }
 
-  found + @flights.flat_map(other => @rules_broken(visit, other).map(rule => "{rule} {other.name}"))
+  found + @flights.flat_map(other => {
+    @rules_broken(visit, other, since).map(rule => "{rule} {other.name}")
+  })
 }
 
 fn Visit.arrives_before(self, now: Moment?) -> Bool { now is some(at) and @arrival < at }
@@ -149,12 +157,13 @@ fn Airport.swaps(self, visit: Visit, now: Moment?) -> List<Swap> {
 
 // Tries every departure that's allowed, and every arrival for each, from the earliest.
 fn Airport.option(self, visit: Visit, stand: Str, max_delay: Int, now: Moment?) -> Place? {
+  since = if visit.arrives_before(now) { now } else { none }
   for delay in 0..=max_delay {
     for wait in 0..=delay {
       if visit.arrives_before(now) and (stand != visit.stand or wait > 0) { continue }
       arrival = visit.arrival + 1m * wait
       departure = visit.departure + 1m * delay
-      if @conflicts(Visit { ..visit, stand, arrival, departure }).is_empty() {
+      if @conflicts(Visit { ..visit, stand, arrival, departure }, since).is_empty() {
         return Place { stand, arrival, departure }
       }
     }
@@ -391,5 +400,25 @@ test "replies and searches match the model's when flights take time to taxi in" 
     }
   }
 
+  expect seen.size == 6 and seen.all((_, count) => count >= 5)
+}
+
+test "a parked flight's option matches the model's, however long ago it arrived" {
+  var seen = Map<Text, Int>()
+  for seed in 0..2_000 {
+    var rng = random.new(u64(seed))
+    airport = airport_with_taxiing(edit rng)
+    visit = random_visit(edit rng, "F0")
+    now = visit.arrival + 1m * (1 + rng.below(15))
+    reply = ask_and_compare(airport, visit, Extras { max_delay_minutes: rng.below(20), now })
+    for Place { departure, .. } in reply.options else [] {
+      for conflict in airport.conflicts(Visit { ..visit, departure }) {
+        seen.increment(conflict.cut(' ').0)
+        if departure > visit.departure { seen.increment("is held as well") }
+      }
+    }
+  }
+
+  // Options disregarded each of the five kinds of conflict.
   expect seen.size == 6 and seen.all((_, count) => count >= 5)
 }

@@ -18,12 +18,17 @@ spec fn is_workable(plan: Plan, flight: Flight, max_delay: Gap, stay: Stay) -> B
   is_allowed(stay, flight.stay, max_delay) and conflicts.passes(plan, Flight { ..flight, stay })
 }
 
-// Whether `option` is the flight on some stand, for a stay that will do.
+// Whether `option` is the flight on some stand, for a stay that will do. It has to pass every
+// check, except that a parked aircraft only has to keep out of the others' way from `now` on.
 spec fn will_do(plan: Plan, flight: Flight, max_delay: Gap, now: Instant?, option: Flight) -> Bool {
   option == Flight { ..flight, stand: option.stand, stay: option.stay }
     and is_allowed(option.stay, flight.stay, max_delay)
-    and conflicts.passes(plan, option)
     and flight.can_become(option, now)
+    and if now is some(at) and flight.stay.arrival < at {
+      conflicts.suits_stand(option) and conflicts.is_clear_from(plan, option, at)
+    } else {
+      conflicts.passes(plan, option)
+    }
 }
 
 // Whether option `a` belongs before `b`.
