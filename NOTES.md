@@ -1,9 +1,7 @@
 # Notes
 
 ## Open questions about the spec
-1. Should an aircraft that has parked by `now` still get `taxi_lane` for its own way in, which is
-   over? For now it does, since `now` only limits suggestions. It then gets no option, even a hold,
-   as rule 11 keeps its arrival and rule 9 asks for every check.
+None.
 
 ## Rules that must always hold
 1. An aircraft on a combined stand blocks both of its smaller stands for its whole stay and the
@@ -17,8 +15,9 @@
 7. No answer ever comes from a plan that names a stand twice in one `combines` list or one lane.
 8. A sender without its own token never gets more than a `token_needed` reply, no larger than what
    it sent.
-9. Every option passes all the checks, and never arrives earlier, stays for less time or departs
-   later than I allowed.
+9. A parked aircraft's option suits its stand, is in no other flight's way from `now` on, and is
+   never withheld or delayed for a conflict that's over. Every other option passes all the checks.
+   No option arrives earlier, stays for less time or departs later than I allowed.
 10. No stand that would do is missed: it's listed or counted. No stay that would do there departs
     before its option, or departs with it and arrives sooner.
 11. When I give `now`, no suggestion changes a parked aircraft's stand or arrival, or has any other

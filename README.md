@@ -94,7 +94,8 @@ print(json.dumps(send(request)["options"]))
 ```
 
 A stay on a stand will do if:
-- It passes every check, with no other flight moved.
+- It passes every check, with no other flight moved. A parked aircraft's stay may have conflicts that
+  are [over](#starting-from-now).
 - It arrives no earlier than requested. The aircraft may wait for the stand or its lanes.
 - It lasts at least as long as requested. The aircraft may be held on the stand until its lane is
   clear. The hold is part of the stay, and the buffer follows it.
@@ -114,6 +115,11 @@ arrival counts. **This is all that the server knows of where aircraft are.**
 - `earlier` is left out if it would arrive before `now`.
 - If the flight that's asked about has parked, `earlier` and `later` are both left out. Its only
   option, if any, is on the proposed stand with the requested arrival. It may still be held.
+
+A conflict between two flights is over if they aren't in each other's way at `now`, or at any instant
+after it. A parked aircraft's option disregards such conflicts, of whatever kind, and passes every
+other check, size and route included. So a flight that doesn't fit may get its requested stay as its
+option. `fits`, `conflicts`, swaps and the options of an aircraft that hasn't parked still count them.
 
 ## The plan
 [example/plan.json](example/plan.json) shows the format. To update the plan, rename a new file over
@@ -178,8 +184,11 @@ isn't checked for its smaller stands.
   stands. (A reply lists only the first 100.)
 - `earlier` and `later` pass every check. For a flight that doesn't fit, each is the nearest such
   stay of the same length on the proposed stand, and is found if there's one that `now` allows.
-- Every option passes every check. It never arrives earlier or stays for less time than requested,
-  or departs later than the search allows.
+- A parked aircraft's option passes the checks of size and route, and is in no other flight's way at
+  any instant from `now` on. It's never withheld or delayed for a conflict that's over. Every other
+  option passes every check.
+- No option arrives earlier or stays for less time than requested, or departs later than the search
+  allows.
 - A stand has exactly one option if a stay would do there and `now` allows it. No such stay departs
   before the option, or departs with it and arrives sooner. The options are in the order given
   above. (A reply lists the first 20, and counts the rest.)
@@ -220,7 +229,7 @@ that a request takes.
   byte-order mark changes no answer or refusal.
 - Which values of `now` and `max_delay_minutes` are refused, and that `null` counts as left out.
 - The order of a reply's conflicts, and that none is listed twice. Replies are compared with a
-  minute-by-minute model on 9,000 random airports.
+  minute-by-minute model on 11,000 random airports.
 - That the largest reply fits in a datagram, and that a whole request is long enough to get a token.
 - That a new plan is taken up within a few seconds, that a restart ends the old tokens, and the exit
   codes.

@@ -1,6 +1,6 @@
 // The checks that decide whether a flight can use a stand.
 import time
-import ./airport { Flight, Gap, Name, NeighborLimit, Plan, Stand, Stay, Timing }
+import ./airport { Flight, Gap, Instant, Name, NeighborLimit, Plan, Stand, Stay, Timing }
 
 // The ways in which two flights can be in each other's way.
 pub type Clash = same_stand | overlapping_stand | neighbor | pushback_lane | taxi_lane
@@ -55,6 +55,12 @@ table clashing_phase(kind: Clash, phase: Phase) -> Phase? {
 // A stretch of time that includes its start but not its end.
 data Period { start: Int, end: Int }
 
+// The part of the period from `since` on, or none if it's over by then.
+fn Period.remaining(self, since: Instant?) -> Period? {
+  at = since else return self
+  if at < @end { Period { start: max(@start, at), end: @end } } else { none }
+}
+
 fn period_of(timing: Timing, phase: Phase, stay: Stay) -> Period {
   match phase {
     :taxiing_in => Period { start: stay.arrival - timing.taxi_in, end: stay.arrival }
@@ -83,16 +89,31 @@ pub spec fn Blocked.rules_out(self, wait: Int, delay: Int) -> Bool {
 }
 
 // The shifts of `stay` that would make this phase of it clash in time with `other`, if any would.
-fn blocked_by(timing: Timing, kind: Clash, phase: Phase, stay: Stay, other: Stay) -> Blocked? {
+// Here and below, `since` disregards a clash that's over by then.
+fn blocked_by(
+  timing: Timing,
+  kind: Clash,
+  phase: Phase,
+  stay: Stay,
+  other: Stay,
+  since: Instant?,
+) -> Blocked? {
   ours = period_of(timing, phase, stay)
-  theirs = period_of(timing, try clashing_phase(kind, phase), other)
+  theirs = try period_of(timing, try clashing_phase(kind, phase), other).remaining(since)
   Blocked { phase, above: theirs.start - ours.end, below: theirs.end - ours.start }
 }
 
 // Whether the times could clash, if the first stay began and ended up to `max_delay` late.
-fn could_meet(timing: Timing, kind: Clash, stay: Stay, max_delay: Gap, other: Stay) -> Bool {
+fn could_meet(
+  timing: Timing,
+  kind: Clash,
+  stay: Stay,
+  max_delay: Gap,
+  other: Stay,
+  since: Instant? = none,
+) -> Bool {
   Phase.all.any(phase => {
-    blocked_by(timing, kind, phase, stay, other) is some(range)
+    blocked_by(timing, kind, phase, stay, other, since) is some(range)
       and range.above < max_delay
       and range.below > 0
   })
@@ -103,9 +124,9 @@ fn can_occur(timing: Timing, kind: Clash) -> Bool {
   kind is not :taxi_lane or (timing.taxi_in > 0 and timing.pushback > 0)
 }
 
-fn clash(timing: Timing, kind: Clash, a: Flight, b: Flight) -> Bool {
+fn clash(timing: Timing, kind: Clash, a: Flight, b: Flight, since: Instant? = none) -> Bool {
   can_occur(timing, kind)
-    and could_meet(timing, kind, a.stay, max_delay: 0, b.stay)
+    and could_meet(timing, kind, a.stay, max_delay: 0, b.stay, since)
     and clash_in_space(kind, a, b)
 }
 
@@ -128,9 +149,11 @@ pub fn clash_at_all(timing: Timing, a: Flight, b: Flight) -> Bool {
 // ## A flight and the plan
 
 // Whether a flight passes every check.
-pub spec fn passes(plan: Plan, flight: Flight) -> Bool {
+pub spec fn passes(plan: Plan, flight: Flight) -> Bool { passes_since(plan, flight, none) }
+
+pub spec fn passes_since(plan: Plan, flight: Flight, since: Instant?) -> Bool {
   suits_stand(flight) and every other in plan.flights {
-    every kind: Clash { not clash(plan.timing, kind, flight, other) }
+    every kind: Clash { not clash(plan.timing, kind, flight, other, since) }
   }
 }
 
@@ -176,9 +199,9 @@ pub fn pass_together(plan: Plan, a: Flight, b: Flight) -> Bool {
 }
 
 // The shifts that would make the flight clash with another.
-pub fn blocked_shifts(plan: Plan, flight: Flight) -> List<Blocked> {
+pub fn blocked_shifts(plan: Plan, flight: Flight, since: Instant? = none) -> List<Blocked> {
   claim every stay: Stay {
-    passes(plan, Flight { ..flight, stay })
+    passes_since(plan, Flight { ..flight, stay }, since)
       == (suits_stand(flight) and avoids(result, flight.stay, stay))
   }
 
@@ -189,26 +212,33 @@ pub fn blocked_shifts(plan: Plan, flight: Flight) -> List<Blocked> {
       invariant every stay: Stay {
         avoids(ranges, flight.stay, stay)
           == (avoids(before, flight.stay, stay) and every done in Clash.all[..count] {
-            not clash(plan.timing, done, Flight { ..flight, stay }, other)
+            not clash(plan.timing, done, Flight { ..flight, stay }, other, since)
           })
       }
 
       if not (can_occur(plan.timing, kind) and clash_in_space(kind, flight, other)) { continue }
-      add_blocked(edit ranges, plan.timing, kind, flight.stay, other.stay)
+      add_blocked(edit ranges, plan.timing, kind, flight.stay, other.stay, since)
     }
   }
 
   ranges
 }
 
-fn add_blocked(edit ranges: List<Blocked>, timing: Timing, kind: Clash, stay: Stay, other: Stay) {
+fn add_blocked(
+  edit ranges: List<Blocked>,
+  timing: Timing,
+  kind: Clash,
+  stay: Stay,
+  other: Stay,
+  since: Instant?,
+) {
   claim every moved: Stay {
     avoids(ranges, stay, moved)
-      == (avoids(old ranges, stay, moved) and not could_meet(timing, kind, moved, 0, other))
+      == (avoids(old ranges, stay, moved) and not could_meet(timing, kind, moved, 0, other, since))
   }
 
   for phase in Phase.all {
-    if blocked_by(timing, kind, phase, stay, other) is some(range) { ranges.push(range) }
+    if blocked_by(timing, kind, phase, stay, other, since) is some(range) { ranges.push(range) }
   }
 }
 
@@ -253,7 +283,10 @@ pub fn within_reach(plan: Plan, groups: [List<Flight>], flight: Flight, max_dela
         <= stay.arrival - flight.stay.arrival
         <= stay.departure - flight.stay.departure
         <= max_delay {
-      passes(result, Flight { ..flight, stay }) == passes(plan, Flight { ..flight, stay })
+      every since: Instant? {
+        passes_since(result, Flight { ..flight, stay }, since)
+          == passes_since(plan, Flight { ..flight, stay }, since)
+      }
     }
   }
 
@@ -423,16 +456,15 @@ spec fn meet(timing: Timing, kind: Clash, a: Flight, b: Flight, at: Int) -> Bool
   }
 }
 
-// Whether the flight is in no other's way at `now`, or at any instant after it.
-pub spec fn is_clear_from(plan: Plan, flight: Flight, now: Int) -> Bool {
-  every other in plan.flights {
-    every kind: Clash {
-      every at: Int {
-        if other.name != flight.name and at >= now {
-          not meet(plan.timing, kind, flight, other, at)
-        }
-      }
-    }
+// Two flights that clash meet as soon as the later of them has arrived, or has entered the lane.
+spec fn first_meeting(timing: Timing, kind: Clash, a: Flight, b: Flight) -> Int {
+  match kind {
+    :same_stand | :overlapping_stand | :neighbor => max(a.stay.arrival, b.stay.arrival)
+    :pushback_lane => max(a.stay.departure, b.stay.departure)
+    :taxi_lane => max(
+      max(a.stay.arrival, b.stay.arrival) - timing.taxi_in,
+      min(a.stay.departure, b.stay.departure),
+    )
   }
 }
 
@@ -444,17 +476,7 @@ pub proof fn clashes_are_real(plan: Plan, flight: Flight, other: Flight, kind: C
   claim plan.flights.has(other) and other.name != flight.name
   claim any at: Int { meet(plan.timing, kind, flight, other, at) }
 
-  // They meet as soon as the later of them has arrived, or has entered the lane.
-  at = match kind {
-    :same_stand | :overlapping_stand | :neighbor => max(flight.stay.arrival, other.stay.arrival)
-    :pushback_lane => max(flight.stay.departure, other.stay.departure)
-    :taxi_lane => max(
-      max(flight.stay.arrival, other.stay.arrival) - plan.timing.taxi_in,
-      min(flight.stay.departure, other.stay.departure),
-    )
-  }
-
-  prove meet(plan.timing, kind, flight, other, at)
+  prove meet(plan.timing, kind, flight, other, first_meeting(plan.timing, kind, flight, other))
 }
 
 // **No taxiing.** If taxiing in or backing out takes no time, then only the other checks decide.
@@ -462,4 +484,27 @@ pub proof fn taxi_lane_takes_time(plan: Plan, flight: Flight, other: Flight) {
   require plan.timing.taxi_in == 0 or plan.timing.pushback == 0
 
   claim not find(plan, flight).has(:clash(:taxi_lane, other))
+}
+
+// ## Conflicts that are over
+
+// Whether the flight is in no other's way at `now`, or at any instant after it.
+pub spec fn is_clear_from(plan: Plan, flight: Flight, now: Instant) -> Bool {
+  // **The past.** Given `since`, the checks disregard the clashes that are over, and nothing else.
+  claim passes_since(plan, flight, now) == (suits_stand(flight) and result)
+
+  prove every other in plan.flights {
+    every kind: Clash {
+      if clash(plan.timing, kind, flight, other, now) {
+        at = max(first_meeting(plan.timing, kind, flight, other), now)
+        meet(plan.timing, kind, flight, other, at)
+      }
+    }
+  }
+
+  every other in plan.flights {
+    other.name == flight.name or every kind: Clash {
+      every at: Int { at < now or not meet(plan.timing, kind, flight, other, at) }
+    }
+  }
 }

@@ -14,13 +14,21 @@ spec fn is_sooner(a: Stay, b: Stay) -> Bool {
   a.departure < b.departure or (a.departure == b.departure and a.arrival < b.arrival)
 }
 
-spec fn is_workable(plan: Plan, flight: Flight, max_delay: Gap, stay: Stay) -> Bool {
-  is_allowed(stay, flight.stay, max_delay) and conflicts.passes(plan, Flight { ..flight, stay })
+spec fn is_workable(
+  plan: Plan,
+  flight: Flight,
+  max_delay: Gap,
+  since: Instant?,
+  stay: Stay,
+) -> Bool {
+  is_allowed(stay, flight.stay, max_delay)
+    and conflicts.passes_since(plan, Flight { ..flight, stay }, since)
 }
 
 // Whether `option` is the flight on some stand, for a stay that will do. It has to pass every
 // check, except that a parked aircraft only has to keep out of the others' way from `now` on.
 spec fn will_do(plan: Plan, flight: Flight, max_delay: Gap, now: Instant?, option: Flight) -> Bool {
+  opaque
   option == Flight { ..flight, stand: option.stand, stay: option.stay }
     and is_allowed(option.stay, flight.stay, max_delay)
     and flight.can_become(option, now)
@@ -88,6 +96,13 @@ pub fn find(plan: Plan, flight: Flight, max_delay: Gap, now: Instant?) -> List<F
     }
 
     nearby = conflicts.within_reach(plan, groups, flight.on(stand), max_delay)
+    prove every option: Flight {
+      if option.stand == stand {
+        will_do(nearby, flight, max_delay, now, option)
+          == will_do(plan, flight, max_delay, now, option)
+      }
+    }
+
     if option_on(nearby, flight, stand, max_delay, now) is some(option) { found.push(option) }
   }
 
@@ -125,7 +140,10 @@ fn option_on(
   }
 
   if flight.has_parked(now) and stand.name != flight.stand.name { return none }
-  stay = try soonest_stay(plan, flight.on(stand), max_delay)
+
+  // Only a parked aircraft disregards the conflicts that are over.
+  since = if flight.has_parked(now) { now } else { none }
+  stay = try soonest_stay(plan, flight.on(stand), max_delay, since)
 
   // A parked aircraft can't wait. If the soonest stay has to, then so does any that departs later.
   if flight.has_parked(now) and stay.arrival != flight.stay.arrival { return none }
@@ -133,16 +151,16 @@ fn option_on(
 }
 
 // The stay on the flight's stand that departs earliest. It also arrives earliest.
-fn soonest_stay(plan: Plan, flight: Flight, max_delay: Gap) -> Stay? {
-  claim if result is some(stay) { is_workable(plan, flight, max_delay, stay) }
+fn soonest_stay(plan: Plan, flight: Flight, max_delay: Gap, since: Instant?) -> Stay? {
+  claim if result is some(stay) { is_workable(plan, flight, max_delay, since, stay) }
   claim every stay: Stay {
-    if is_workable(plan, flight, max_delay, stay) {
+    if is_workable(plan, flight, max_delay, since, stay) {
       result is some(best) and best.departure <= stay.departure and best.arrival <= stay.arrival
     }
   }
 
   if not conflicts.suits_stand(flight) { return none }
-  Lateness { wait, delay } = least_lateness(conflicts.blocked_shifts(plan, flight))
+  Lateness { wait, delay } = least_lateness(conflicts.blocked_shifts(plan, flight, since))
   if delay > max_delay { return none }
   departure = try Instant.of(flight.stay.departure + delay)
   Stay { arrival: flight.stay.arrival + wait, departure }
