@@ -380,6 +380,20 @@ test "a flight that's taxiing in doesn't block its stand or limit its neighbors,
   expect reply.times() == "none or 07:38-08:38"
 }
 
+test "`earlier` is left out once it's too late to begin taxiing in" {
+  (now, earlier) = each(("07:27", "07:30-08:30"), ("07:27:00.001", "none"), ("07:30", "none"))
+  expect ask_taxiing(zz1("11", "07:33", "08:33", now_is(now))).times() == "{earlier} or 07:38-08:38"
+}
+
+test "taxiing in limits `earlier` even on a stand with no lane, and limits no other suggestion" {
+  plan = sample.with_taxi_in("3").replace(`["12", "14"]`, `["12"]`)
+  expect ask_with_plan(plan, zz1("14", "05:00", "05:46", now_is("04:57"))).earlier is none
+
+  reply = ask_with_plan(plan, zz1("14", "07:54", "09:00", search(1) + now_is("07:54")))
+  expect reply.times() == "none or 07:55-09:01"
+  expect reply.places() == ["14 07:55-09:01", "11 07:54-09:00"]
+}
+
 test "an option waits for another's pushback, unless the flight has parked" {
   expect ask_taxiing(zz1("11", "07:33", "08:33", search(5))).places() == ["11 07:38-08:38"]
   expect ask_taxiing(zz1("11", "07:33", "08:33", search(4))).places().is_empty()
