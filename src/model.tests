@@ -115,11 +115,12 @@ fn Visit.arrives_before(self, now: Moment?) -> Bool { now is some(at) and @arriv
 // Every stay is within an hour of every other.
 fn Airport.nearest(self, visit: Visit, step: Duration, now: Moment?) -> (Moment, Moment)? {
   if visit.arrives_before(now) { return none }
+  notice = if step < 0m { 1m * (@taxi_in_minutes else 0) } else { 0m }
   for count in 1..60 {
     arrival = visit.arrival + step * count
     departure = visit.departure + step * count
     moved = Visit { ..visit, arrival, departure }
-    if moved.arrives_before(now) { return none }
+    if moved.arrives_before(now.map(at => at + notice)) { return none }
     if @conflicts(moved).is_empty() { return (arrival, departure) }
   }
 
@@ -421,4 +422,22 @@ test "a parked flight's option matches the model's, however long ago it arrived"
 
   // Options disregarded each of the five kinds of conflict.
   expect seen.size == 6 and seen.all((_, count) => count >= 5)
+}
+
+test "`earlier` never needs a flight to have begun taxiing in before `now`" {
+  var kept = 0, lost = 0
+  for seed in 0..1_000 {
+    var rng = random.new(u64(seed))
+    airport = airport_with_taxiing(edit rng)
+    visit = random_visit(edit rng, "F0")
+    now = visit.arrival - 1m * rng.below(15)
+    if ask_and_compare(airport, visit, Extras { now }).earlier is some(Times { arrival, .. }) {
+      expect airport.taxiing_in(Visit { ..visit, arrival }).all(at => at * 60 >= now.seconds())
+      kept += 1
+    } else if ask(airport, visit, Extras {}).earlier is some(timeless) and timeless.arrival >= now {
+      lost += 1
+    }
+  }
+
+  expect kept >= 50 and lost >= 50
 }

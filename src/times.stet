@@ -21,6 +21,9 @@ spec fn is_workable(
     and distance(direction, flight.stay, stay) >= 0
     and conflicts.passes(plan, Flight { ..flight, stay })
     and flight.can_become(Flight { ..flight, stay }, now)
+    and if stay.arrival < flight.stay.arrival and now is some(at) {
+      stay.arrival - at >= plan.timing.taxi_in  // There's still time to taxi in.
+    }
 }
 
 // Returns none if no time would do, as when the stand is too small or it's too late.
