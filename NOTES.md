@@ -21,7 +21,7 @@ None.
 10. No stand that would do is missed: it's listed or counted. No stay that would do there departs
     before its option, or departs with it and arrives sooner.
 11. When I give `now`, no suggestion changes a parked aircraft's stand or arrival, or has any other
-    aircraft arrive before `now`.
+    aircraft arrive before `now`. `earlier` never needs it to have begun taxiing in before then.
 12. I'm never told that a flight fits if it would taxi in along a lane while another flight is
     pushing back into it.
 13. A plan without `taxi_in_minutes` gets exactly the replies that the other checks alone give.
@@ -37,7 +37,7 @@ None.
 - By rule 3, `taxi_lane` goes both ways. A flight also doesn't fit if it would push back into a lane
   while another is taxiing in along it.
 - An aircraft that waits, in an option, does so clear of the lanes, and taxis in just before its new
-  arrival. With `now`, a suggestion may have begun to taxi in before then.
+  arrival. With `now`, any suggestion but `earlier` may have begun to taxi in before then.
 - There's no sign-in and no quota. Anyone who can reach the port can learn the plan, and a screen
   that asks without a pause slows the others.
 - An aircraft of any size on a combined stand counts as being on each of its smaller stands, so it

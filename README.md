@@ -112,7 +112,7 @@ the request's arrival counts, and it's taken to be on the proposed stand. For th
 arrival counts. **This is all that the server knows of where aircraft are.**
 
 - No swap moves a flight that has parked.
-- `earlier` is left out if it would arrive before `now`.
+- `earlier` is left out if it would arrive before `now` plus `taxi_in_minutes`, on any stand.
 - If the flight that's asked about has parked, `earlier` and `later` are both left out. Its only
   option, if any, is on the proposed stand with the requested arrival. It may still be held.
 
@@ -193,7 +193,8 @@ isn't checked for its smaller stands.
   before the option, or departs with it and arrives sooner. The options are in the order given
   above. (A reply lists the first 20, and counts the rest.)
 - With `now`, no swap, time or option changes a parked aircraft's stand or arrival, or has any other
-  aircraft arrive before `now`. A suggestion may still begin to taxi in, or depart, before `now`.
+  aircraft arrive before `now`. `earlier` never begins to taxi in before `now`. Other suggestions
+  may, and a parked aircraft's may also depart before `now`.
   The flight that's asked about is taken to park where and when the request says, so a swap may give
   away the stand where the plan has it parked.
 
@@ -229,7 +230,7 @@ that a request takes.
   byte-order mark changes no answer or refusal.
 - Which values of `now` and `max_delay_minutes` are refused, and that `null` counts as left out.
 - The order of a reply's conflicts, and that none is listed twice. Replies are compared with a
-  minute-by-minute model on 11,000 random airports.
+  minute-by-minute model on 13,000 random airports.
 - That the largest reply fits in a datagram, and that a whole request is long enough to get a token.
 - That a new plan is taken up within a few seconds, that a restart ends the old tokens, and the exit
   codes.

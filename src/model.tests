@@ -426,7 +426,7 @@ test "a parked flight's option matches the model's, however long ago it arrived"
 
 test "`earlier` never needs a flight to have begun taxiing in before `now`" {
   var kept = 0, lost = 0
-  for seed in 0..1_000 {
+  for seed in 0..2_000 {
     var rng = random.new(u64(seed))
     airport = airport_with_taxiing(edit rng)
     visit = random_visit(edit rng, "F0")

@@ -51,11 +51,13 @@ pub fn nearest(plan: Plan, flight: Flight, direction: Direction, now: Instant?) 
   shift = if direction is :later { free } else { -free }
   arrival = try Instant.of(flight.stay.arrival + shift)
   departure = try Instant.of(flight.stay.departure + shift)
-  stay = Stay { arrival, departure }
 
-  // An arrival can't be moved out of the past, or into it.
-  is_past = flight.has_parked(now) or Flight { ..flight, stay }.has_parked(now)
-  if shift != 0 and is_past { none } else { stay }
+  // An aircraft that's brought forward needs time to taxi in.
+  if shift < 0 and now is some(at) and arrival < at + plan.timing.taxi_in { return none }
+
+  // An arrival can't be moved out of the past.
+  if shift != 0 and flight.has_parked(now) { return none }
+  Stay { arrival, departure }
 }
 
 // Measures a range of shifts in this direction, so that one search serves both.
