@@ -273,9 +273,13 @@ fn ask_with_plan(plan_json: Str, datagram: Str) -> Answer {
 
 test "the buffer follows a hold" {
   plan = sample.plan_json.replace(`"pushback_minutes": 5`, `"pushback_minutes": 20`)
-  datagram = request("ZZ1", "10R", "06:28", "07:28", new_flight + search(240))
+  datagram = request("ZZ1", "10R", "06:28", "07:28", new_flight + search(250))
   expect ask_with_plan(plan, datagram).places()
-    == ["10R 10:15-11:15", "11 06:28-07:50", "14 07:55-08:55", "10L 10:15-11:15", "10 10:15-11:15"]
+    == ["10R 10:20-11:20", "11 06:28-07:50", "14 08:00-09:00", "10L 10:20-11:20", "10 10:20-11:20"]
+
+  // That pushback outlasts the buffer. Here, it's the buffer alone that rules out a hold on 10R.
+  buffered = sample.plan_json.replace(`"buffer_minutes": 15`, `"buffer_minutes": 30`)
+  expect ask_with_plan(buffered, datagram).places()[..2] == ["10R 10:30-11:30", "11 06:28-07:35"]
 }
 
 test "a search passes over a gap that's too short" {
@@ -443,6 +447,25 @@ test "a parked flight isn't held once either of the two pushbacks has ended" {
   )
   reply = ask("ZZ1", "11", "09:00", departure, new_flight + search(120) + now_is(now))
   expect reply.summary() == "pushback_lane EK29" and reply.places() == ["11 09:00-{expected}"]
+}
+
+fn ask_without_buffer(datagram: Str) -> Answer {
+  ask_with_plan(sample.plan_json.replace(`"buffer_minutes": 15`, `"buffer_minutes": 0`), datagram)
+}
+
+test "with no buffer, a stand is blocked until its aircraft has backed out" {
+  reply = ask_without_buffer(zz1("10L", "07:31", "07:50"))
+  expect reply.summary() == "same_stand AF12" and reply.times() == "06:06-06:25 or 07:35-07:54"
+}
+
+test "with no buffer, either flight's pushback blocks overlapping stands and limits neighbors" {
+  (datagram, expected) = each(
+    (zz1("10R", "10:04", "11:00"), "overlapping_stand EK29"),
+    (zz1("11", "10:04", "11:00").replace(`"C"`, `"E"`), "neighbor EK29"),
+  )
+  expect ask_without_buffer(datagram).summary() == expected
+  expect ask_without_buffer(datagram.replace("10:04", "10:05")).fits
+  expect ask_without_buffer(zz1("10R", "07:00", "07:56")).summary() == "overlapping_stand EK29"
 }
 
 test "a request can change the aircraft, or describe a flight that isn't in the plan" {
