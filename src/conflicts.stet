@@ -341,11 +341,13 @@ pub proof fn stand_is_suitable(plan: Plan, flight: Flight) {
 
 spec fn blocks(timing: Timing, flight: Flight, stand: Name, at: Int) -> Bool {
   (flight.stand.name == stand or flight.stand.parts.has(stand))
-    and flight.stay.arrival <= at < flight.stay.departure + timing.buffer
+    and flight.stay.arrival <= at
+    and (at < flight.stay.departure + timing.buffer or at < flight.stay.departure + timing.pushback)
 }
 
 // **Combined stands.** An aircraft blocks its stand, and each smaller one that the stand combines,
-// for its whole stay and the buffer. A flight that fits never needs one that's blocked.
+// for its whole stay, its pushback and the buffer. A flight that fits never needs one that's
+// blocked.
 pub proof fn no_stand_is_used_twice(
   plan: Plan,
   flight: Flight,
@@ -357,6 +359,25 @@ pub proof fn no_stand_is_used_twice(
   require blocks(plan.timing, flight, stand, at), blocks(plan.timing, other, stand, at)
 
   claim not find(plan, flight).is_empty()
+}
+
+// **Backing out.** Whatever the buffer, a flight that fits is never parked on ground that another
+// is backing out of, and never backs out of ground where another is parked.
+pub proof fn ground_is_kept_while_backing_out(
+  plan: Plan,
+  parked: Flight,
+  leaving: Flight,
+  ground: Name,
+  at: Int,
+) {
+  require parked.name != leaving.name
+  require parked.stand.name == ground or parked.stand.parts.has(ground)
+  require leaving.stand.name == ground or leaving.stand.parts.has(ground)
+  require parked.stay.arrival <= at <= parked.stay.departure
+  require 0 <= at - leaving.stay.departure < plan.timing.pushback
+
+  claim if plan.flights.has(leaving) { not find(plan, parked).is_empty() }
+  claim if plan.flights.has(parked) { not find(plan, leaving).is_empty() }
 }
 
 // **Wings.** A flight that fits is never beside an aircraft that leaves it too little room, or that

@@ -46,7 +46,7 @@ fn meet(a: [Int], b: [Int], since: Moment?) -> Bool {
 }
 
 fn Airport.parked(self, visit: Visit) -> List<Int> {
-  minutes(visit.arrival, visit.departure + 1m * @buffer_minutes)
+  minutes(visit.arrival, visit.departure + 1m * @buffer_minutes) + @backing_out(visit)
 }
 
 fn Airport.backing_out(self, visit: Visit) -> List<Int> {
