@@ -5,7 +5,8 @@ None.
 
 ## Rules that must always hold
 1. An aircraft on a combined stand blocks both of its smaller stands for its whole stay and the
-   buffer. I'm never told that a flight fits where another aircraft is standing.
+   buffer. I'm never told that a flight fits where another aircraft is standing, or on ground that
+   another is still backing out of.
 2. I'm told that a flight fits exactly when it passes every check: size, arrival route, overlapping
    stands, neighbors, pushback lanes and taxiing in.
 3. Conflicts are the same whichever flight I ask about.
@@ -44,8 +45,8 @@ None.
   takes on their lanes and their neighbor limits, in both directions. It doesn't work the other way
   round. Size and arrival routes are each stand's own.
 - Two combined stands overlap if they share a smaller one. A smaller stand can't itself be combined.
-- A flight may arrive at the very moment that a buffer ends, and push back at the very moment that
-  another pushback ends.
+- A flight may arrive at the very moment that its stand is no longer blocked, and push back at the
+  very moment that another pushback ends.
 - Two flights on the same or overlapping stands aren't also reported as neighbors. A lane conflict
   is reported as well as any other.
 - A plan may already have conflicts. Only those of the proposed flight are reported.

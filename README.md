@@ -128,7 +128,7 @@ why and answers from the last good one, with `stale_plan` set.
 
 | Field | |
 |-|-|
-| `buffer_minutes` | How long a flight still blocks its stand, and limits its neighbors, after it departs. |
+| `buffer_minutes` | How long a flight still blocks its stand, and limits its neighbors, after it departs. If `pushback_minutes` is longer, that counts instead, on any stand. |
 | `pushback_minutes` | How long it holds its stand's lanes, from its departure. |
 | `taxi_in_minutes` | Optional. How long it [taxis in](#taxiing-in) along those lanes, ending at its arrival. A whole number from 0 to 1440, which counts as 0 if it's left out or `null`. |
 | `stands` | `max_size` is an ICAO letter from `A` to `F`. `arrival_routes` lists `domestic`, `passport_control`, both or neither. A combined stand lists its smaller ones in `combines`. |
@@ -165,6 +165,8 @@ isn't checked for its smaller stands.
 **The checks**
 - A flight that fits never needs a stand that another is blocking. An aircraft on a combined stand
   blocks each of its smaller stands for the whole stay and the buffer.
+- A flight that fits is never on ground that another is still backing out of, and has backed out
+  before another arrives there, however short the buffer is.
 - A flight that fits isn't too large, has its passengers' route, breaks no limit between neighbors,
   and never backs into a lane while another flight does.
 - A flight that fits never taxis in along a lane while another is pushing back into it, or pushes
@@ -230,7 +232,7 @@ that a request takes.
   byte-order mark changes no answer or refusal.
 - Which values of `now` and `max_delay_minutes` are refused, and that `null` counts as left out.
 - The order of a reply's conflicts, and that none is listed twice. Replies are compared with a
-  minute-by-minute model on 13,000 random airports.
+  minute-by-minute model on 15,000 random airports.
 - That the largest reply fits in a datagram, and that a whole request is long enough to get a token.
 - That a new plan is taken up within a few seconds, that a restart ends the old tokens, and the exit
   codes.

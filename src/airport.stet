@@ -91,10 +91,13 @@ pub type Minutes = Int where 0 <= it <= max_gap_minutes
 pub type Gap = Int where 0 <= it <= max_gap_minutes * 60_000
 
 pub data Timing {
-  buffer: Gap,    // How long a flight still holds its stand after it departs.
+  buffer: Gap,    // The least time that a flight still holds its stand after it departs.
   pushback: Gap,  // How long it holds its stand's lanes, from its departure.
   taxi_in: Gap,   // How long it taxis along those lanes, until its arrival.
 }
+
+// How long a flight still blocks its stand, and limits its neighbors, after it departs.
+pub fn Timing.clearance(self) -> Gap { max(@buffer, @pushback) }
 
 pub data Plan { timing: Timing, stands: Map<Name, Frozen<Stand>>, flights: List<Flight> }
 

@@ -64,7 +64,7 @@ fn Period.remaining(self, since: Instant?) -> Period? {
 fn period_of(timing: Timing, phase: Phase, stay: Stay) -> Period {
   match phase {
     :taxiing_in => Period { start: stay.arrival - timing.taxi_in, end: stay.arrival }
-    :on_stand => Period { start: stay.arrival, end: stay.departure + timing.buffer }
+    :on_stand => Period { start: stay.arrival, end: stay.departure + timing.clearance() }
     :pushing_back => Period { start: stay.departure, end: stay.departure + timing.pushback }
   }
 }
@@ -132,7 +132,7 @@ fn clash(timing: Timing, kind: Clash, a: Flight, b: Flight, since: Instant? = no
 
 // Whether every phase of the first stay is over by the time that any of the second's begins.
 fn is_over_before(timing: Timing, first: Stay, second: Stay) -> Bool {
-  first.departure + max(timing.buffer, timing.pushback) <= second.arrival - timing.taxi_in
+  first.departure + timing.clearance() <= second.arrival - timing.taxi_in
 }
 
 pub fn clash_at_all(timing: Timing, a: Flight, b: Flight) -> Bool {

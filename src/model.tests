@@ -346,7 +346,7 @@ test "replies to a request with `now` match the model's" {
 
 test "searches match the model's, with and without `now`" {
   var seen = Map<Text, Int>()
-  for seed in 0..2_000 {
+  for seed in 0..4_000 {
     var rng = random.new(u64(seed))
     airport = random_airport(edit rng)
     visit = random_visit(edit rng, "F0")
