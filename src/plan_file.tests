@@ -85,6 +85,13 @@ test "`taxi_in_minutes` may be from 0 to 1,440, and counts as 0 if it's null or 
   expect sample.plan().timing.taxi_in == 0
 }
 
+test "a `combines` that's null counts as left out" {
+  plan = sample.plan_json
+    .replace(`"passport_control"]}`, `"passport_control"], "combines": null}`)
+    .replace(`"domestic"]}`, `"domestic"], "combines": null}`)
+  expect plan.count("null") == 5 and parse(plan) == sample.plan()
+}
+
 test "a name is 1 to 32 letters, digits or any of - _ . / :" {
   for name in ["x", "azAZ09-_./:", "x".repeat(32)] {
     expect parse_changed("EK29", name).flights[0].name == name
