@@ -92,6 +92,40 @@ test "a `combines` that's null counts as left out" {
   expect plan.count("null") == 5 and parse(plan) == sample.plan()
 }
 
+// The path of each member of each object, at any depth.
+fn member_paths(tree: json.Tree, above: List<Text> = []) -> List<List<Text>> {
+  var paths = List<List<Text>>()
+  if tree is :list(items) {
+    for at, item in items { paths += member_paths(item, above + ["{at}"]) }
+  } else if tree is :object(_) {
+    for json.Member { name, value } in tree.root().entries() {
+      paths.push(above + [name])
+      paths += member_paths(value.tree(), above + [name])
+    }
+  }
+
+  paths
+}
+
+fn plan_if_valid(tree: json.Tree) -> Plan? {
+  parse(tree.json()) catch _ { none }
+}
+
+test "any field of a plan means the same when it's null as when it's left out" {
+  // Writing the file out again adds the fields that have defaults.
+  whole = json.parse(json.encode(json.decode<PlanFile>(sample.with_taxi_in("3")))).root().tree()
+  var optional = Set<Text>()
+  for steps in member_paths(whole) {
+    path = steps.map(step => step[..])
+    var nulled = copy whole, left_out = copy whole
+    expect nulled.put_at(path, :null) and left_out.remove_at(path) is not none
+    expect plan_if_valid(nulled) == plan_if_valid(left_out)
+    if plan_if_valid(nulled) is not none { optional.extend(steps.last_items(1)) }
+  }
+
+  expect optional == Set.of<Text>(["taxi_in_minutes", "combines", "neighbor_max_size"])
+}
+
 test "a name is 1 to 32 letters, digits or any of - _ . / :" {
   for name in ["x", "azAZ09-_./:", "x".repeat(32)] {
     expect parse_changed("EK29", name).flights[0].name == name
