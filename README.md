@@ -136,6 +136,8 @@ why and answers from the last good one, with `stale_plan` set.
 | `pushback_lanes` | The stands that back into each lane, and are reached along it. |
 | `flights` | Each has its own `name`, so add the date to a daily one, as in `BA85/07JAN`. Its `arrival_route` may also be `no_passengers`, which suits any stand. |
 
+An optional field that's `null` counts as left out, here too.
+
 A name is 1 to 32 letters, digits or any of `- _ . / :`, and case matters.
 
 **Name the smaller stands in limits and lanes.** One that names only a combined stand doesn't reach

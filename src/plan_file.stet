@@ -17,8 +17,10 @@ data StandEntry is Json {
   name: Name,
   max_size: SizeCode,
   arrival_routes: List<Route>,
-  combines: List<Name> = [],
+  combines: List<Name>? = none,
 }
+
+fn StandEntry.parts(self) -> [Name] { @combines else [] }
 
 data LimitEntry is Json {
   stand: Name,
@@ -70,7 +72,7 @@ pub Invalid is Shown {
 // ## What a file means
 
 spec fn is_on(entry: StandEntry, name: Name) -> Bool {
-  name == entry.name or any part in entry.combines { part == name }
+  name == entry.name or any part in entry.parts() { part == name }
 }
 
 // Whether the stand has the lanes of its entry and of the entry's parts, and no others.
@@ -107,7 +109,7 @@ spec fn is_stand(file: PlanFile, entry: StandEntry, stand: Stand) -> Bool {
   stand.name == entry.name
     and stand.max_size == entry.max_size
     and stand.routes == entry.arrival_routes
-    and stand.parts == entry.combines
+    and stand.parts == (entry.combines else [])
     and has_its_lanes(file, entry, stand)
     and has_its_limits(file, entry, stand)
 }
@@ -151,7 +153,7 @@ spec fn has_no_repeat(names: [Name]) -> Bool {
 }
 
 spec fn has_no_repeat_in_lists(file: PlanFile) -> Bool {
-  (every entry in file.stands { has_no_repeat(entry.combines) })
+  (every entry in file.stands { has_no_repeat(entry.parts()) })
     and every lane in file.pushback_lanes { has_no_repeat(lane.stands) }
 }
 
@@ -218,8 +220,8 @@ fn check_stands(file: PlanFile) fails Invalid {
   claim if succeeds { has_distinct_stands(file) and has_no_repeat_in_lists(file) }
   claim if succeeds {
     every entry in file.stands {
-      every part in entry.combines {
-        any small in file.stands { small.name == part and small.combines.is_empty() }
+      every part in entry.parts() {
+        any small in file.stands { small.name == part and small.parts().is_empty() }
       }
     }
   }
@@ -228,25 +230,25 @@ fn check_stands(file: PlanFile) fails Invalid {
   for entry in file.stands {
     invariant every name, combined in is_combined {
       any listed in file.stands {
-        listed.name == name and combined == not listed.combines.is_empty()
+        listed.name == name and combined == not listed.parts().is_empty()
       }
     }
 
     if is_combined.has(entry.name) { fail :repeated_stand(entry.name) }
-    is_combined[entry.name] = not entry.combines.is_empty()
+    is_combined[entry.name] = not entry.parts().is_empty()
   }
 
   for at, entry in file.stands {
     invariant every done in file.stands[..at] {
-      every part in done.combines { is_combined.get(part) == false }
+      every part in done.parts() { is_combined.get(part) == false }
     }
 
-    for part in entry.combines {
+    for part in entry.parts() {
       if not is_combined.has(part) { fail :unknown_stand(part) }
       if is_combined[part] { fail :part_is_combined(entry.name, part) }
     }
 
-    if first_repeat(entry.combines) is some(part) { fail :repeated_part(entry.name, part) }
+    if first_repeat(entry.parts()) is some(part) { fail :repeated_part(entry.name, part) }
   }
 
   for limit in file.neighbor_limits {
@@ -267,7 +269,7 @@ fn check_stands(file: PlanFile) fails Invalid {
 }
 
 // An aircraft on a combined stand is on each of its parts too, so it takes on their rules.
-fn StandEntry.covers(self, name: Name) -> Bool { @name == name or @combines.has(name) }
+fn StandEntry.covers(self, name: Name) -> Bool { @name == name or @parts().has(name) }
 
 fn build_stand(file: PlanFile, entry: StandEntry) -> Stand {
   claim is_stand(file, entry, result)
@@ -278,7 +280,7 @@ fn build_stand(file: PlanFile, entry: StandEntry) -> Stand {
     name: entry.name,
     max_size: entry.max_size,
     routes: entry.arrival_routes,
-    parts: entry.combines,
+    parts: entry.parts(),
     lanes: lanes.map(lane => lane.name),
     neighbor_limits: limits.map(limit => NeighborLimit {
       from_size: limit.from_size,
