@@ -121,6 +121,12 @@ fn main() {
     if reply.at("options").items().count() != 0 { panic("no stand is free for a month") }
   })
 
+  timed("the longest search, for a flight that has been parked all month", () => {
+    end = flights_per_stand * 360
+    reply = ask(port, "S299", 0, end, more: "{longest_search},\"now\":\"{at(end - 1)}\"")
+    if reply.at("options").items().count() != 1 { panic("every conflict is over") }
+  })
+
   // A day's taxiing meets a pushback until a day after the lane's last one, on its third stand.
   _ = replace_plan(port, `{"taxi_in_minutes":1440,` + hub_plan(flights_per_stand)[1..])
   timed("the longest search, with the longest taxi in", () => {
