@@ -63,7 +63,7 @@ None.
 - `max_delay_minutes` is written without a point, so `30.0` gets `bad_request`.
 - A request without a valid token is ignored if it's shorter than the `token_needed` reply would be.
   A whole request never is. A byte-order mark counts toward its size.
-- The plan's file is read for each answer, each second and on SIGHUP, so it can't be a pipe. A
-  reload that keeps failing in one way is logged once.
+- The plan's file is read for each answer, each second and on SIGHUP. A reload that keeps failing in
+  one way is logged once.
 - The server exits with 2 for a bad option or a plan that it can't read at the start, with 1 if it
   can't listen, and with 0 on SIGTERM.

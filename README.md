@@ -56,7 +56,7 @@ print(json.dumps(send(request)))
 |-|-|
 | `id` | A signed 64-bit integer, which comes back as `reply_to`. |
 | `token` | From a `token_needed` reply. It shows that the sender's address isn't forged, and lasts until the server restarts. A value that isn't text counts as no token. |
-| `flight`, `stand` | The proposal. It takes the place of that flight's entry in the plan. |
+| `flight`, `stand` | The proposal. It takes the place of that flight's entry in the plan, **even if that flight has parked**. So a request that borrows a planned flight's name hides that aircraft. |
 | `arrival`, `departure` | RFC 3339 times, in any zone. Replies use UTC. |
 | `size`, `arrival_route` | Needed for a flight that isn't in the plan. Otherwise they override the plan's. |
 | `max_delay_minutes` | Optional. A whole number from 0 to 1440, which asks for a [search](#searching-every-stand). |
@@ -124,7 +124,8 @@ option. `fits`, `conflicts`, swaps and the options of an aircraft that hasn't pa
 ## The plan
 [example/plan.json](example/plan.json) shows the format. To update the plan, rename a new file over
 it, and the server takes that up within a few seconds. If the new file is invalid, the server logs
-why and answers from the last good one, with `stale_plan` set.
+why and answers from the last good one, with `stale_plan` set. **The plan has to be an ordinary
+file.** A named pipe in its place can stop the server from answering until it's restarted.
 
 | Field | |
 |-|-|
@@ -144,6 +145,9 @@ A name is 1 to 32 letters, digits or any of `- _ . / :`, and case matters.
 its smaller stands, since one of them may really be clear. If a limit closes only 10, a flight still
 fits on 10R, and a lane that lists only 10 isn't checked for 10L or 10R. One that names a smaller
 stand does reach the combined stand.
+
+**A stand that's in no lane gets no lane checks,** and no warning. A flight there never has
+`pushback_lane` or `taxi_lane`.
 
 A plan is invalid if one `combines` list, or one lane's `stands`, names a stand more than once. The
 reason names the combined stand or the lane, and the repeated stand. A list may have one stand or
@@ -232,7 +236,9 @@ that a request takes.
   fields, and which error a refused request gets.
 - Which datagrams count as requests, that their `id` and `token` are read correctly, and that a
   byte-order mark changes no answer or refusal.
-- Which values of `now` and `max_delay_minutes` are refused, and that `null` counts as left out.
+- Which values of `now` and `max_delay_minutes` are refused, and that `null` counts as left out, in
+  a request or the plan.
+- That the sample screen shows only the reply to the question just asked. test/screen.py runs it.
 - The order of a reply's conflicts, and that none is listed twice. Replies are compared with a
   minute-by-minute model on 15,000 random airports.
 - That the largest reply fits in a datagram, and that a whole request is long enough to get a token.

@@ -1,5 +1,7 @@
 # Reviews
 
+Points 2, 5, 6, 9 and 14 have since been fixed. README.md gives 7, 10 and 13 as limits.
+
 ## 2027-01-08, at 512bfdf
 **No bug found.**
 
