@@ -104,7 +104,8 @@ fn blocked_by(
 }
 
 // Whether the times could clash, if the first stay began and ended up to `max_delay` late.
-fn could_meet(
+// It's inline so that the checks with no `since` don't pay for it.
+inline fn could_meet(
   timing: Timing,
   kind: Clash,
   stay: Stay,
