@@ -14,8 +14,8 @@ There's no sign-in and no quota, so listen only on the planners' own network.
 ## Asking
 A request is one JSON object in one datagram, and so is its reply. If no reply comes, ask again.
 
-A reply may come late, twice or out of order, and only its `reply_to` says which question it answers.
-So that it never shows a blocked stand as free, **every screen must**:
+A reply may come late, twice or out of order, and only its `reply_to` says which question it
+answers. So that it never shows a blocked stand as free, **every screen must**:
 - Give each question a new `id`. Don't reuse one even after a restart, as a counter from 1 would.
 - Show only the reply whose `reply_to` is the `id` of the question just asked. Drop any other, and
   go on waiting.
@@ -94,8 +94,8 @@ print(json.dumps(send(request)["options"]))
 ```
 
 A stay on a stand will do if:
-- It passes every check, with no other flight moved. A parked aircraft's stay may have conflicts that
-  are [over](#starting-from-now).
+- It passes every check, with no other flight moved. A parked aircraft's stay may have conflicts
+  that are [over](#starting-from-now).
 - It arrives no earlier than requested. The aircraft may wait for the stand or its lanes.
 - It lasts at least as long as requested. The aircraft may be held on the stand until its lane is
   clear. The hold is part of the stay, and the buffer follows it.
@@ -116,10 +116,11 @@ arrival counts. **This is all that the server knows of where aircraft are.**
 - If the flight that's asked about has parked, `earlier` and `later` are both left out. Its only
   option, if any, is on the proposed stand with the requested arrival. It may still be held.
 
-A conflict between two flights is over if they aren't in each other's way at `now`, or at any instant
-after it. A parked aircraft's option disregards such conflicts, of whatever kind, and passes every
-other check, size and route included. So a flight that doesn't fit may get its requested stay as its
-option. `fits`, `conflicts`, swaps and the options of an aircraft that hasn't parked still count them.
+A conflict between two flights is over if they aren't in each other's way at `now`, or at any
+instant after it. A parked aircraft's option disregards such conflicts, of whatever kind, and passes
+every other check, size and route included. `fits`, `conflicts`, swaps and the options of an
+aircraft that hasn't parked still count them. So a parked flight that doesn't fit may get its
+requested stay as its option.
 
 ## The plan
 [example/plan.json](example/plan.json) shows the format. To update the plan, rename a new file over
