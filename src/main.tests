@@ -27,6 +27,11 @@ fn ask(screen: Str, request: Str) -> Text {
   send(screen, with_token(request, send(screen, request)))
 }
 
+fn conflicts_of(request: Str) -> List<Text> {
+  reply = json.parse(ask("screen", request))
+  reply.at("conflicts").items().map(it => "{it.at("rule").text()} {it.at("flight").text()}")
+}
+
 fn with_token(request: Str, challenge: Str) -> Text {
   with_token_json(request, token_json(challenge))
 }
@@ -130,6 +135,16 @@ test "the server doesn't start with a plan that it can't read" {
   })
 }
 
+test "the server starts with a plan that has conflicts, and reports only the proposed flight's" {
+  plan = sample.plan_json.replace(`"stand": "14"`, `"stand": "10L"`)
+  settings: List<Text> = ["--listen", "127.0.0.1:8090", "--plan", "plan.json"]
+  scenarios.run(main, settings: settings, files: [("plan.json", plan)], () => {
+    expect conflicts_of(request("AF12", "10L", "06:30", "07:30")) == ["same_stand KL07"]
+    expect conflicts_of(request("KL07", "10L", "06:00", "07:40")) == ["same_stand AF12"]
+    expect ask("screen", request("BA85", "11", "12:00", "14:00")).contains(`"fits":true`)
+  })
+}
+
 test "the server exits with 2 for a bad option, and with 1 if its port is taken" {
   with_server(() => {
     (options, code) = each(
@@ -170,6 +185,21 @@ test "the server doesn't start if a list names a stand twice, and says where" {
     (`["12", "14"]`, `["12", "14", "12"]`, "lane east lists stand 12 twice"),
   )
   plan = sample.plan_json.replace(before, after)
+  scenarios.run(main, autostart: false, files: [("plan.json", plan)], () => {
+    server = scenarios.start_command("--listen 127.0.0.1:8090 --plan plan.json")
+    expect server.wait_for_exit(5s) == 2
+    expect server.stderr().contains(reason)
+  })
+}
+
+test "the server gives one reason for a plan with several mistakes" {
+  (east_lane, reason) = each(
+    (`["12", "12", "41"]`, "there's no stand 41"),
+    (`["12", "12", "14"]`, "lane east lists stand 12 twice"),
+  )
+  plan = sample.plan_json
+    .replace(`"domestic", "stand": "12"`, `"domestic", "stand": "99"`)
+    .replace(`["12", "14"]`, east_lane)
   scenarios.run(main, autostart: false, files: [("plan.json", plan)], () => {
     server = scenarios.start_command("--listen 127.0.0.1:8090 --plan plan.json")
     expect server.wait_for_exit(5s) == 2

@@ -59,6 +59,18 @@ test "arriving passengers need their own route" {
   expect ask("AF12", "12", "20:00", "21:00", `,"arrival_route":"no_passengers"`).summary() == ""
 }
 
+test "a stand with no arrival routes takes only a flight with no passengers" {
+  stand_14 = `"name": "14", "max_size": "C", "arrival_routes": `
+  plan = sample.plan_json.replace(stand_14 + `["domestic", "passport_control"]`, stand_14 + "[]")
+  (route, expected) = each(
+    ("passport_control", "no_arrival_route"),
+    ("domestic", "no_arrival_route"),
+    ("no_passengers", ""),
+  )
+  datagram = zz1("14", "20:00", "21:00").replace("passport_control", route)
+  expect ask_with_plan(plan, datagram).summary() == expected
+}
+
 test "a combined stand blocks both of its smaller stands for the whole stay and the buffer" {
   stand = each("10L", "10R")
   expect ask("AF12", stand, "07:00", "07:45").summary() == ""
@@ -101,6 +113,29 @@ test "two flights can't back into one lane at once" {
 
 test "a combined stand uses its parts' lanes, and each broken rule is listed" {
   expect ask("BA85", "11", "09:00", "10:00").summary() == "neighbor EK29, pushback_lane EK29"
+}
+
+test "two combined stands overlap if they share a part, and aren't also neighbors" {
+  stand_10x = `{"name": "10X", "max_size": "F", "arrival_routes": ["passport_control"], `
+    + `"combines": ["10R", "11"]}`
+  plan = sample.plan_json.replace(`{"name": "11"`, stand_10x + `, {"name": "11"`)
+  more = `,"size":"E","arrival_route":"passport_control"`
+  reply = ask_with_plan(plan, request("ZZ1", "10X", "09:00", "10:00", more))
+  expect reply.summary() == "overlapping_stand EK29, pushback_lane EK29"
+  expect reply.times() == "06:45-07:45 or 10:15-11:15"
+}
+
+test "conflicts with the stand come first, and the rest follow the plan's order of flights" {
+  reply = ask("ZZ1", "10", "07:00", "13:00", `,"size":"F","arrival_route":"domestic"`)
+  expect reply.summary()
+    == "no_arrival_route, same_stand EK29, overlapping_stand AF12, neighbor BA85"
+  expect reply.times() == "none or none" and reply.trades().is_empty()
+}
+
+test "a request that borrows a planned flight's name hides that aircraft, even if it has parked" {
+  (name, expected) = each(("EK29", ""), ("ZZ1", "overlapping_stand EK29"))
+  more = `,"size":"C","arrival_route":"domestic"` + now_is("08:20")
+  expect ask(name, "10R", "08:30", "09:30", more).summary() == expected
 }
 
 test "a limit or lane that names only a combined stand doesn't reach its smaller stands" {
@@ -365,6 +400,14 @@ test "`taxi_lane` reaches a combined stand, and follows any other conflict with 
   expect reply.summary() == expected and reply.later?.summary() == later
 }
 
+test "a stand that's in no lane gets neither lane check" {
+  datagram = zz1("11", "07:33", "10:02")
+  expect ask_taxiing(datagram).summary() == "pushback_lane EK29, taxi_lane AF12"
+
+  plan = sample.with_taxi_in("3").replace(`["10L", "10R", "11"]`, `["10L", "10R"]`)
+  expect ask_with_plan(plan, datagram).fits
+}
+
 test "there's no `taxi_lane` if taxiing in or pushing back takes no time" {
   for plan in [
     sample.with_taxi_in("0"),
@@ -482,6 +525,14 @@ test "a request that can't be checked is told why" {
   expect problem_with(request("AF 12", "14", "20:00", "21:00")) == :bad_request
   expect problem_with(request("AF12", "14", "20:00", "21:00", `,"sise":"F"`)) == :bad_request
   expect problem_with(`{"id":1}`) == :bad_request
+}
+
+test "a request is refused for its form first, then for its stand, and then for its flight" {
+  expect problem_with(request("af12", "10l", "21:00", "20:00")) == :bad_request
+  expect problem_with(request("af12", "10l", "20:00", "21:00")) == :unknown_stand
+  expect problem_with(request("af12", "10L", "20:00", "21:00")) == :unknown_flight
+  expect problem_with(request("af12", "10L", "20:00", "21:00", `,"max_delay_minutes":30.0`))
+    == :bad_request
 }
 
 test "every kind of reply has its request's id, and says whether the plan is stale" {
