@@ -2,6 +2,7 @@
 // on it.
 import ./airport { Flight, Gap, Instant, Name, Plan, Stand, Stay }
 import ./conflicts { Blocked, Shift }
+import ./guarantees
 
 // Whether the stay arrives no earlier than requested, lasts as long, and departs in time.
 spec fn is_allowed(stay: Stay, requested: Stay, max_delay: Gap) -> Bool {
@@ -33,7 +34,7 @@ spec fn will_do(plan: Plan, flight: Flight, max_delay: Gap, now: Instant?, optio
     and is_allowed(option.stay, flight.stay, max_delay)
     and flight.can_become(option, now)
     and if now is some(at) and flight.stay.arrival < at {
-      conflicts.suits_stand(option) and conflicts.is_clear_from(plan, option, at)
+      conflicts.suits_stand(option) and guarantees.is_clear_from(plan, option, at)
     } else {
       conflicts.passes(plan, option)
     }
