@@ -1,8 +1,10 @@
 // Finds where a flight could go with no other flight moved, if it may wait for a stand and be held
 // on it.
 import ./airport { Flight, Gap, Instant, Name, Plan, Stand, Stay }
-import ./conflicts { Blocked, Shift }
+import ./conflicts
 import ./guarantees
+import ./nearby
+import ./shifts { Blocked, Shift }
 
 // Whether the stay arrives no earlier than requested, lasts as long, and departs in time.
 spec fn is_allowed(stay: Stay, requested: Stay, max_delay: Gap) -> Bool {
@@ -89,22 +91,22 @@ pub fn find(plan: Plan, flight: Flight, max_delay: Gap, now: Instant?) -> List<F
   // They're in order, and no stand has two.
   claim if plan.is_consistent() { is_ranked(result, plan, flight.stand.name) }
 
-  groups = conflicts.group_others(plan, flight.name)
+  groups = nearby.group_others(plan, flight.name)
   var found = List<Flight>()
   for at, stand in plan.stands.values() {
     invariant if plan.is_consistent() {
       is_in_plan_order(found, plan) and every option in found { position(option, plan) < at }
     }
 
-    nearby = conflicts.within_reach(plan, groups, flight.on(stand), max_delay)
+    narrowed = nearby.within_reach(plan, groups, flight.on(stand), max_delay)
     prove every option: Flight {
       if option.stand == stand {
-        will_do(nearby, flight, max_delay, now, option)
+        will_do(narrowed, flight, max_delay, now, option)
           == will_do(plan, flight, max_delay, now, option)
       }
     }
 
-    if option_on(nearby, flight, stand, max_delay, now) is some(option) { found.push(option) }
+    if option_on(narrowed, flight, stand, max_delay, now) is some(option) { found.push(option) }
   }
 
   ranked(found, flight.stand.name)
@@ -161,7 +163,7 @@ fn soonest_stay(plan: Plan, flight: Flight, max_delay: Gap, since: Instant?) -> 
   }
 
   if not conflicts.suits_stand(flight) { return none }
-  Lateness { wait, delay } = least_lateness(conflicts.blocked_shifts(plan, flight, since))
+  Lateness { wait, delay } = least_lateness(shifts.blocked_shifts(plan, flight, since))
   if delay > max_delay { return none }
   departure = try Instant.of(flight.stay.departure + delay)
   Stay { arrival: flight.stay.arrival + wait, departure }

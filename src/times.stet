@@ -1,7 +1,8 @@
 // Finds the nearest times at which a flight could use its proposed stand, for a stay of the same
 // length.
 import ./airport { Flight, Instant, Plan, Stay }
-import ./conflicts { Blocked, Shift }
+import ./conflicts
+import ./shifts { Blocked, Shift }
 
 pub type Direction = earlier | later
 
@@ -40,7 +41,7 @@ pub fn nearest(plan: Plan, flight: Flight, direction: Direction, now: Instant?) 
   }
 
   if not conflicts.suits_stand(flight) { return none }
-  blocked = conflicts.blocked_shifts(plan, flight).map(range => facing(direction, range))
+  blocked = shifts.blocked_shifts(plan, flight).map(range => facing(direction, range))
   free = first_free(blocked)
   prove every stay: Stay {
     if is_workable(plan, flight, direction, now, stay) {
