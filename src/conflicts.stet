@@ -1,5 +1,6 @@
 // The checks that decide whether a flight can use a stand.
-import ./airport { Flight, Instant, Plan, Stand, Stay, Timing }
+import time
+import ./airport { Flight, Plan, Stand, Stay, Timing }
 
 // The ways in which two flights can be in each other's way.
 pub type Clash = same_stand | overlapping_stand | neighbor | pushback_lane | taxi_lane
@@ -60,16 +61,15 @@ table clashing_phase(kind: Clash, phase: Phase) -> Phase? {
   _              | _                                         => none
 }
 
+const max_gap = airport.max_gap_minutes * 60_000
+
+// A phase may begin before its stay or end after it, and so reach past the calendar's ends.
+pub type Edge = Int where time.min_millis - max_gap <= it <= time.max_millis + max_gap
+
 // A stretch of time that includes its start but not its end.
-pub data Period { start: Int, end: Int }
+pub data Period { start: Edge, end: Edge }
 
 pub fn Period.overlaps(self, other: Period) -> Bool { other.start < @end and @start < other.end }
-
-// The part of the period from `since` on, or none if it's over by then.
-pub fn Period.remaining(self, since: Instant?) -> Period? {
-  at = since else return self
-  if at < @end { Period { start: max(@start, at), end: @end } } else { none }
-}
 
 pub fn period_of(timing: Timing, phase: Phase, stay: Stay) -> Period {
   match phase {
@@ -84,15 +84,15 @@ pub fn clashing_period(timing: Timing, kind: Clash, phase: Phase, other: Stay) -
   period_of(timing, try clashing_phase(kind, phase), other)
 }
 
-pub fn clash_in_time(timing: Timing, kind: Clash, a: Stay, b: Stay, since: Instant?) -> Bool {
+fn clash_in_time(timing: Timing, kind: Clash, a: Stay, b: Stay) -> Bool {
   Phase.all.any(phase => {
-    clashing_period(timing, kind, phase, b)?.remaining(since) is some(theirs)
+    clashing_period(timing, kind, phase, b) is some(theirs)
       and period_of(timing, phase, a).overlaps(theirs)
   })
 }
 
-pub fn clash(timing: Timing, kind: Clash, a: Flight, b: Flight, since: Instant? = none) -> Bool {
-  clash_in_time(timing, kind, a.stay, b.stay, since) and can_clash(timing, kind, a, b)
+pub fn clash(timing: Timing, kind: Clash, a: Flight, b: Flight) -> Bool {
+  clash_in_time(timing, kind, a.stay, b.stay) and can_clash(timing, kind, a, b)
 }
 
 // Whether every phase of one stay ends by the time that any of the other's begins.
@@ -112,11 +112,9 @@ pub fn clash_at_all(timing: Timing, a: Flight, b: Flight) -> Bool {
 // ## A flight and the plan
 
 // Whether a flight passes every check.
-pub spec fn passes(plan: Plan, flight: Flight) -> Bool { passes_since(plan, flight, none) }
-
-pub spec fn passes_since(plan: Plan, flight: Flight, since: Instant?) -> Bool {
+pub spec fn passes(plan: Plan, flight: Flight) -> Bool {
   suits_stand(flight) and every other in plan.flights {
-    every kind: Clash { not clash(plan.timing, kind, flight, other, since) }
+    every kind: Clash { not clash(plan.timing, kind, flight, other) }
   }
 }
 

@@ -1,7 +1,7 @@
 // What the checks in conflicts.stet guarantee. It's said in terms of stands, lanes and instants,
 // and without the checks' own helpers, so that one slip can't change both.
-import ./airport { Flight, Instant, Name, NeighborLimit, Plan, Timing }
-import ./conflicts { Clash, clash, find, passes_since, suits_stand }
+import ./airport { Flight, Name, NeighborLimit, Plan, Timing }
+import ./conflicts { Clash, find }
 
 // ## That a flight that fits is safe
 
@@ -140,7 +140,7 @@ spec fn crowds(timing: Timing, wide: Flight, beside: Flight, at: Int) -> Bool {
 }
 
 // Whether the two flights are in each other's way, in this manner, at this instant.
-spec fn meet(timing: Timing, kind: Clash, a: Flight, b: Flight, at: Int) -> Bool {
+pub spec fn meet(timing: Timing, kind: Clash, a: Flight, b: Flight, at: Int) -> Bool {
   match kind {
     :same_stand => a.stand.name == b.stand.name
       and blocks(timing, a, a.stand.name, at)
@@ -160,7 +160,7 @@ spec fn meet(timing: Timing, kind: Clash, a: Flight, b: Flight, at: Int) -> Bool
 }
 
 // Two flights that clash meet as soon as the later of them has arrived, or has entered the lane.
-spec fn first_meeting(timing: Timing, kind: Clash, a: Flight, b: Flight) -> Int {
+pub spec fn first_meeting(timing: Timing, kind: Clash, a: Flight, b: Flight) -> Int {
   match kind {
     :same_stand | :overlapping_stand | :neighbor => max(a.stay.arrival, b.stay.arrival)
     :pushback_lane => max(a.stay.departure, b.stay.departure)
@@ -187,27 +187,4 @@ pub proof fn taxi_lane_takes_time(plan: Plan, flight: Flight, other: Flight) {
   require plan.timing.taxi_in == 0 or plan.timing.pushback == 0
 
   claim not find(plan, flight).has(:clash(:taxi_lane, other))
-}
-
-// ## Conflicts that are over
-
-// Whether the flight is in no other's way at `now`, or at any instant after it.
-pub spec fn is_clear_from(plan: Plan, flight: Flight, now: Instant) -> Bool {
-  // **The past.** Given `since`, the checks disregard the clashes that are over, and nothing else.
-  claim passes_since(plan, flight, now) == (suits_stand(flight) and result)
-
-  prove every other in plan.flights {
-    every kind: Clash {
-      if clash(plan.timing, kind, flight, other, now) {
-        at = max(first_meeting(plan.timing, kind, flight, other), now)
-        meet(plan.timing, kind, flight, other, at)
-      }
-    }
-  }
-
-  every other in plan.flights {
-    other.name == flight.name or every kind: Clash {
-      every at: Int { at < now or not meet(plan.timing, kind, flight, other, at) }
-    }
-  }
 }

@@ -1,7 +1,8 @@
 // Narrows the plan down to the flights that matter on one stand, so that a search of every stand
 // doesn't go through every flight for each.
-import ./airport { Flight, Gap, Instant, Name, Plan, Stay, Timing }
-import ./conflicts { Clash, Period, Phase, can_clash, clashing_period, passes_since, period_of }
+import ./airport { Flight, Gap, Name, Plan, Stay, Timing }
+import ./conflicts { Clash, Phase, can_clash, clashing_period, period_of }
+import ./delays
 
 // Whether the groups hold the plan's flights but the named one, each with one stand and one size.
 pub spec fn are_others(groups: [List<Flight>], plan: Plan, name: Name) -> Bool {
@@ -32,14 +33,14 @@ pub fn group_others(plan: Plan, name: Name) -> List<List<Flight>> {
 pub fn within_reach(plan: Plan, groups: [List<Flight>], flight: Flight, max_delay: Gap) -> Plan {
   proved require are_others(groups, plan, flight.name)
 
+  claim result.timing == plan.timing and every other in result.flights { plan.flights.has(other) }
   claim every stay: Stay {
-    if 0
-        <= stay.arrival - flight.stay.arrival
-        <= stay.departure - flight.stay.departure
-        <= max_delay {
-      every since: Instant? {
-        passes_since(result, Flight { ..flight, stay }, since)
-          == passes_since(plan, Flight { ..flight, stay }, since)
+    every other in plan.flights {
+      every kind: Clash {
+        if delays.is_within_limits(stay, flight.stay, max_delay)
+            and conflicts.clash(plan.timing, kind, Flight { ..flight, stay }, other) {
+          result.flights.has(other)
+        }
       }
     }
   }
@@ -73,6 +74,7 @@ fn could_meet(timing: Timing, kind: Clash, stay: Stay, max_delay: Gap, other: St
   Phase.all.any(phase => {
     ours = period_of(timing, phase, stay)
     clashing_period(timing, kind, phase, other) is some(theirs)
-      and Period { ..ours, end: ours.end + max_delay }.overlaps(theirs)
+      and theirs.start < ours.end + max_delay
+      and ours.start < theirs.end
   })
 }

@@ -15,7 +15,7 @@ fn soonest(stand: Str, arrival: Instant, departure: Instant, max_delay: Duration
     stay,
   }
 
-  soonest_stay(plan, flight, max_delay.ms(), since: none)
+  option_on(plan, flight, flight.stand, max_delay.ms(), now: none)?.stay
 }
 
 test "a flight waits for its stand, unless that's even a millisecond too long" {

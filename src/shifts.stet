@@ -1,11 +1,71 @@
 // Works out which changes to a flight's times would make it clash. The searches for the nearest
 // times and for options both look for the smallest change that wouldn't.
 import time
-import ./airport { Flight, Instant, Plan, Stay, Timing }
-import ./conflicts {
-  Clash, Phase, can_clash, clash, clash_in_time, clashing_period, passes_since, period_of,
-  suits_stand,
+import ./airport { Flight, Plan, Stay, Timing }
+import ./conflicts { Clash, Period, Phase, can_clash, clashing_period, period_of }
+
+// ## When the other flights are in the way
+
+// A period during which another flight stops this one from being in `phase`.
+pub data Barrier { phase: Phase, period: Period }
+
+pub spec fn misses_all(barriers: [Barrier], timing: Timing, stay: Stay) -> Bool {
+  every barrier in barriers {
+    not period_of(timing, barrier.phase, stay).overlaps(barrier.period)
+  }
 }
+
+// Whether the flight would clash with `other` in this way, if it ran into the barrier.
+spec fn Barrier.is_due_to(
+  self,
+  timing: Timing,
+  kind: Clash,
+  flight: Flight,
+  other: Flight,
+) -> Bool {
+  can_clash(timing, kind, flight, other)
+    and clashing_period(timing, kind, @phase, other.stay) == @period
+}
+
+// All that the flight has to miss on its stand, whatever its own times are.
+pub fn barriers_for(plan: Plan, flight: Flight) -> List<Barrier> {
+  claim every other in plan.flights {
+    every kind: Clash {
+      every phase: Phase {
+        if can_clash(plan.timing, kind, flight, other)
+            and clashing_period(plan.timing, kind, phase, other.stay) is some(period) {
+          result.has(Barrier { phase, period })
+        }
+      }
+    }
+  }
+
+  claim every barrier in result {
+    any other in plan.flights {
+      any kind: Clash { barrier.is_due_to(plan.timing, kind, flight, other) }
+    }
+  }
+
+  claim every stay: Stay {
+    conflicts.passes(plan, Flight { ..flight, stay })
+      == (conflicts.suits_stand(flight) and misses_all(result, plan.timing, stay))
+  }
+
+  var barriers = List<Barrier>()
+  for other in plan.flights {
+    for kind in Clash.all {
+      if not can_clash(plan.timing, kind, flight, other) { continue }
+      for phase in Phase.all {
+        period = clashing_period(plan.timing, kind, phase, other.stay) else continue
+        barriers.push(Barrier { phase, period })
+      }
+    }
+  }
+
+  barriers
+}
+
+// ## The shifts that they block
 
 const max_shift = time.max_millis - time.min_millis + 2 * airport.max_gap_minutes * 60_000
 
@@ -26,63 +86,17 @@ pub spec fn Blocked.rules_out(self, wait: Int, delay: Int) -> Bool {
   }
 }
 
-// The shifts of `stay` that would make this phase of it clash in time with `other`, if any would.
-// Here and below, `since` disregards a clash that's over by then.
-fn blocked_by(
-  timing: Timing,
-  kind: Clash,
-  phase: Phase,
-  stay: Stay,
-  other: Stay,
-  since: Instant?,
-) -> Blocked? {
-  ours = period_of(timing, phase, stay)
-  theirs = try (try clashing_period(timing, kind, phase, other)).remaining(since)
-  Blocked { phase, above: theirs.start - ours.end, below: theirs.end - ours.start }
-}
-
-// The shifts that would make the flight clash with another.
-pub fn blocked_shifts(plan: Plan, flight: Flight, since: Instant? = none) -> List<Blocked> {
-  claim every stay: Stay {
-    passes_since(plan, Flight { ..flight, stay }, since)
-      == (suits_stand(flight) and avoids(result, flight.stay, stay))
-  }
-
-  var ranges = List<Blocked>()
-  for other in plan.flights {
-    spec before = ranges
-    for count, kind in Clash.all {
-      invariant every stay: Stay {
-        avoids(ranges, flight.stay, stay)
-          == (avoids(before, flight.stay, stay) and every done in Clash.all[..count] {
-            not clash(plan.timing, done, Flight { ..flight, stay }, other, since)
-          })
-      }
-
-      if not can_clash(plan.timing, kind, flight, other) { continue }
-      add_blocked(edit ranges, plan.timing, kind, flight.stay, other.stay, since)
-    }
-  }
-
-  ranges
-}
-
-fn add_blocked(
-  edit ranges: List<Blocked>,
-  timing: Timing,
-  kind: Clash,
-  stay: Stay,
-  other: Stay,
-  since: Instant?,
-) {
+// The shifts of `stay` that would run into each of the barriers.
+pub fn blocked_by(barriers: [Barrier], timing: Timing, stay: Stay) -> List<Blocked> {
   claim every moved: Stay {
-    avoids(ranges, stay, moved)
-      == (avoids(old ranges, stay, moved) and not clash_in_time(timing, kind, moved, other, since))
+    avoids(result, stay, moved) == misses_all(barriers, timing, moved)
   }
 
-  for phase in Phase.all {
-    if blocked_by(timing, kind, phase, stay, other, since) is some(range) { ranges.push(range) }
-  }
+  barriers.map(barrier => {
+    Barrier { phase, period } = barrier
+    ours = period_of(timing, phase, stay)
+    Blocked { phase, above: period.start - ours.end, below: period.end - ours.start }
+  })
 }
 
 // Whether none of the ranges stops `stay` from being changed to `moved`.

@@ -11,7 +11,8 @@ spec fn distance(direction: Direction, from: Stay, to: Stay) -> Int {
   if direction is :later { to.arrival - from.arrival } else { from.arrival - to.arrival }
 }
 
-spec fn is_workable(
+// Whether `stay` could be suggested in this direction, if no nearer one could.
+spec fn is_valid_time(
   plan: Plan,
   flight: Flight,
   direction: Direction,
@@ -30,21 +31,21 @@ spec fn is_workable(
 // Returns none if no time would do, as when the stand is too small or it's too late.
 pub fn nearest(plan: Plan, flight: Flight, direction: Direction, now: Instant?) -> Stay? {
   // **Times.** A suggested time passes every check.
-  claim if result is some(stay) { is_workable(plan, flight, direction, now, stay) }
+  claim if result is some(stay) { is_valid_time(plan, flight, direction, now, stay) }
 
   // If any time does, then one is suggested, and it's at least as near.
   claim every stay: Stay {
-    if is_workable(plan, flight, direction, now, stay) {
+    if is_valid_time(plan, flight, direction, now, stay) {
       result is some(best)
         and distance(direction, flight.stay, best) <= distance(direction, flight.stay, stay)
     }
   }
 
   if not conflicts.suits_stand(flight) { return none }
-  blocked = shifts.blocked_shifts(plan, flight).map(range => facing(direction, range))
-  free = first_free(blocked)
+  blocked = shifts.blocked_by(shifts.barriers_for(plan, flight), plan.timing, flight.stay)
+  free = first_free(blocked.map(range => facing(direction, range)))
   prove every stay: Stay {
-    if is_workable(plan, flight, direction, now, stay) {
+    if is_valid_time(plan, flight, direction, now, stay) {
       free <= distance(direction, flight.stay, stay)
     }
   }
