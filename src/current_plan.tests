@@ -2,14 +2,12 @@ import file_details
 import net
 import system { At, FakeDisk }
 import tasks
-import ./sample
+import ./sample { changed }
 
 const path: Path = "plan.json"
 
 // The example plan has a buffer of 15 minutes.
-fn newer_plan() -> Text {
-  sample.plan_json.replace(`"buffer_minutes": 15`, `"buffer_minutes": 20`)
-}
+fn newer_plan() -> Text { sample.with_buffer(20) }
 
 fn disk_with_plan() -> FakeDisk {
   var disk = FakeDisk.new()
@@ -92,11 +90,11 @@ NoSighup is Reload {
 type Update = renamed | in_place | broken | removed
 
 fn apply(update: Update, buffer_minutes: Int) {
-  plan = sample.plan_json.replace(`"buffer_minutes": 15`, "\"buffer_minutes\": {buffer_minutes}")
+  plan = sample.with_buffer(buffer_minutes)
   match update {
     :in_place if io.stat(path) is not none => rewrite_in_place(plan)
     :renamed | :in_place => io.save(path, plan)
-    :broken => io.save(path, plan.replace("EK29", "AF12"))
+    :broken => io.save(path, changed(plan, "EK29", "AF12"))
     :removed => io.remove(path)
   }
 }

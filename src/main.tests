@@ -3,7 +3,7 @@ import json
 import server/scenarios {
   checkpoint, remove_file, send_sigterm, udp_connect_to, wait, write_bytes, write_file,
 }
-import ./sample { request }
+import ./sample { changed, changed_plan, request, with_member }
 
 with scenarios
 
@@ -33,12 +33,10 @@ fn conflicts_of(request: Str) -> List<Text> {
 }
 
 fn with_token(request: Str, challenge: Str) -> Text {
-  with_token_json(request, token_json(challenge))
+  with_member(request, "token", token_json(challenge))
 }
 
 fn token_json(challenge: Str) -> Text { json.quote(json.parse(challenge).at("token").text()) }
-
-fn with_token_json(request: Str, value: Str) -> Text { "\{\"token\":{value},{request[1..]}" }
 
 test "a sender without a token learns nothing, and needs a new one after a restart" {
   with_server(() => {
@@ -64,7 +62,7 @@ test "a request is answered, and anything else is ignored" {
 }
 
 // KL07 has stand 14 until 07:40 in the example plan, and until 20:40 in this one.
-fn delayed_plan() -> Text { sample.plan_json.replace("T07:40", "T20:40") }
+fn delayed_plan() -> Text { changed_plan("T07:40", "T20:40") }
 
 // Asks for stand 14 in the evening, and returns what the reply says of the plan and the fit.
 fn ask_for_14(screen: Str) -> Text {
@@ -136,7 +134,7 @@ test "the server doesn't start with a plan that it can't read" {
 }
 
 test "the server starts with a plan that has conflicts, and reports only the proposed flight's" {
-  plan = sample.plan_json.replace(`"stand": "14"`, `"stand": "10L"`)
+  plan = changed_plan(`"stand": "14"`, `"stand": "10L"`)
   settings: List<Text> = ["--listen", "127.0.0.1:8090", "--plan", "plan.json"]
   scenarios.run(main, settings: settings, files: [("plan.json", plan)], () => {
     expect conflicts_of(request("AF12", "10L", "06:30", "07:30")) == ["same_stand KL07"]
@@ -159,7 +157,7 @@ test "the server exits with 2 for a bad option, and with 1 if its port is taken"
 test "a new plan that makes no sense isn't taken up, and the log says why" {
   with_server(() => {
     since = checkpoint()
-    write_file("plan.json", delayed_plan().replace(`"stand": "10L"`, `"stand": "13"`))
+    write_file("plan.json", changed(delayed_plan(), `"stand": "10L"`, `"stand": "13"`))
     wait(3s)
     expect ask_for_14("screen") == "stale fits" and since.was_logged("there's no stand 13")
   })
@@ -167,8 +165,11 @@ test "a new plan that makes no sense isn't taken up, and the log says why" {
 
 // A flight that isn't in the plan asks for stand 10R, while EK29 is on stand 10.
 fn request_for_10r() -> Text {
-  request("ZZ1", "10R", "08:30", "09:30", `,"size":"C","arrival_route":"passport_control"`)
-    .replace(`"id":1`, `"id":7`)
+  changed(
+    request("ZZ1", "10R", "08:30", "09:30", `,"size":"C","arrival_route":"passport_control"`),
+    `"id":1`,
+    `"id":7`,
+  )
 }
 
 const answer_for_10r = `{"reply_to":7,"stale_plan":false,"fits":false,`
@@ -184,7 +185,7 @@ test "the server doesn't start if a list names a stand twice, and says where" {
     (`["12", "14"]`, `["12", "12"]`, "lane east lists stand 12 twice"),
     (`["12", "14"]`, `["12", "14", "12"]`, "lane east lists stand 12 twice"),
   )
-  plan = sample.plan_json.replace(before, after)
+  plan = changed_plan(before, after)
   scenarios.run(main, autostart: false, files: [("plan.json", plan)], () => {
     server = scenarios.start_command("--listen 127.0.0.1:8090 --plan plan.json")
     expect server.wait_for_exit(5s) == 2
@@ -197,9 +198,11 @@ test "the server gives one reason for a plan with several mistakes" {
     (`["12", "12", "41"]`, "there's no stand 41"),
     (`["12", "12", "14"]`, "lane east lists stand 12 twice"),
   )
-  plan = sample.plan_json
-    .replace(`"domestic", "stand": "12"`, `"domestic", "stand": "99"`)
-    .replace(`["12", "14"]`, east_lane)
+  plan = changed(
+    changed_plan(`"domestic", "stand": "12"`, `"domestic", "stand": "99"`),
+    `["12", "14"]`,
+    east_lane,
+  )
   scenarios.run(main, autostart: false, files: [("plan.json", plan)], () => {
     server = scenarios.start_command("--listen 127.0.0.1:8090 --plan plan.json")
     expect server.wait_for_exit(5s) == 2
@@ -210,10 +213,10 @@ test "the server gives one reason for a plan with several mistakes" {
 test "a new plan with a stand twice in a list isn't taken up, and the log says why" {
   with_server(() => {
     since = checkpoint()
-    write_file("plan.json", sample.plan_json.replace(`["10L", "10R"]`, `["10L", "10L"]`))
+    write_file("plan.json", changed_plan(`["10L", "10R"]`, `["10L", "10L"]`))
     wait(5s)
     expect ask("screen", request_for_10r())
-      == answer_for_10r.replace(`"stale_plan":false`, `"stale_plan":true`)
+      == changed(answer_for_10r, `"stale_plan":false`, `"stale_plan":true`)
     expect since.was_logged("stand 10 combines 10L twice")
 
     write_file("plan.json", sample.plan_json)
@@ -233,7 +236,7 @@ test "the server doesn't start with a bad `taxi_in_minutes`, and names the field
 }
 
 test "a new plan with a bad `taxi_in_minutes` isn't taken up" {
-  plan = sample.with_taxi_in(each(bad_minutes)).replace("T07:40", "T20:40")
+  plan = changed(sample.with_taxi_in(each(bad_minutes)), "T07:40", "T20:40")
   with_server(() => {
     since = checkpoint()
     write_file("plan.json", plan)
@@ -244,7 +247,7 @@ test "a new plan with a bad `taxi_in_minutes` isn't taken up" {
 
 test "a stand may combine just one other, and a stand may be in two lanes" {
   with_server(() => {
-    plan = sample.plan_json.replace(`["10L", "10R"]`, `["10L"]`).replace(`"11"]`, `"11", "12"]`)
+    plan = changed(changed_plan(`["10L", "10R"]`, `["10L"]`), `"11"]`, `"11", "12"]`)
     write_file("plan.json", plan)
     wait(5s)
     expect ask("screen", request_for_10r())
@@ -270,7 +273,7 @@ test "a token that isn't text counts as no token" {
   with_server(() => {
     good = token_json(send("screen", request_for_10r()))
     for value in ["0", "false", "null", "[]", "\{}", "[{good}]"] {
-      challenge = send("screen", with_token_json(request_for_10r(), value))
+      challenge = send("screen", with_member(request_for_10r(), "token", value))
       expect challenge.starts_with(challenge_start)
       expect send("screen", with_token(request_for_10r(), challenge)) == answer_for_10r
     }
@@ -282,8 +285,8 @@ test "there's no reply without room for a challenge, with an unusable id, or wit
     challenge = send("screen", request_for_10r())
     signed = with_token(request_for_10r(), challenge)
     expect send("screen", `{"id":7,"token":0}`) == ""
-    expect send("screen", request_for_10r().replace(`"id":7`, `"id":"7"`)) == ""
-    expect send("screen", signed.replace(`"id":7`, `"id":"7"`)) == ""
+    expect send("screen", changed(request_for_10r(), `"id":7`, `"id":"7"`)) == ""
+    expect send("screen", changed(signed, `"id":7`, `"id":"7"`)) == ""
     expect send("screen", with_token(signed, challenge)) == ""
   })
 }

@@ -1,10 +1,6 @@
-import ./sample
+import ./sample { changed, changed_plan }
 
-// Reads the example plan with one piece of its text replaced.
-fn parse_changed(before: Str, after: Str) -> Plan {
-  expect sample.plan_json.contains(before)
-  parse(sample.plan_json.replace(before, after))
-}
+fn parse_changed(before: Str, after: Str) -> Plan { parse(changed_plan(before, after)) }
 
 test "a plan that doesn't make sense is refused" {
   expect parse_changed(`"name": "12"`, `"name": "11"`) fails :repeated_stand("11")
@@ -86,9 +82,8 @@ test "`taxi_in_minutes` may be from 0 to 1,440, and counts as 0 if it's null or 
 }
 
 test "a `combines` that's null counts as left out" {
-  plan = sample.plan_json
-    .replace(`"passport_control"]}`, `"passport_control"], "combines": null}`)
-    .replace(`"domestic"]}`, `"domestic"], "combines": null}`)
+  var plan = changed_plan(`"passport_control"]}`, `"passport_control"], "combines": null}`)
+  plan = changed(plan, `"domestic"]}`, `"domestic"], "combines": null}`)
   expect plan.count("null") == 5 and parse(plan) == sample.plan()
 }
 

@@ -1,7 +1,7 @@
 import random
 import ./airport { Stand, Timing }
 import ./plan_file
-import ./sample { request }
+import ./sample { changed, changed_plan, request }
 
 fn reply_to(datagram: Str) -> Text {
   respond(
@@ -61,13 +61,13 @@ test "arriving passengers need their own route" {
 
 test "a stand with no arrival routes takes only a flight with no passengers" {
   stand_14 = `"name": "14", "max_size": "C", "arrival_routes": `
-  plan = sample.plan_json.replace(stand_14 + `["domestic", "passport_control"]`, stand_14 + "[]")
+  plan = changed_plan(stand_14 + `["domestic", "passport_control"]`, stand_14 + "[]")
   (route, expected) = each(
     ("passport_control", "no_arrival_route"),
     ("domestic", "no_arrival_route"),
     ("no_passengers", ""),
   )
-  datagram = zz1("14", "20:00", "21:00").replace("passport_control", route)
+  datagram = changed(zz1("14", "20:00", "21:00"), "passport_control", route)
   expect ask_with_plan(plan, datagram).summary() == expected
 }
 
@@ -118,7 +118,7 @@ test "a combined stand uses its parts' lanes, and each broken rule is listed" {
 test "two combined stands overlap if they share a part, and aren't also neighbors" {
   stand_10x = `{"name": "10X", "max_size": "F", "arrival_routes": ["passport_control"], `
     + `"combines": ["10R", "11"]}`
-  plan = sample.plan_json.replace(`{"name": "11"`, stand_10x + `, {"name": "11"`)
+  plan = changed_plan(`{"name": "11"`, stand_10x + `, {"name": "11"`)
   more = `,"size":"E","arrival_route":"passport_control"`
   reply = ask_with_plan(plan, request("ZZ1", "10X", "09:00", "10:00", more))
   expect reply.summary() == "overlapping_stand EK29, pushback_lane EK29"
@@ -139,21 +139,16 @@ test "a request that borrows a planned flight's name hides that aircraft, even i
 }
 
 test "a limit or lane that names only a combined stand doesn't reach its smaller stands" {
-  plan = plan_file.parse(
-    sample.plan_json
-      .replace(`"neighbor": "12"`, `"neighbor": "10"`)
-      .replace(`["10L", "10R", "11"]`, `["10", "11"]`)
-  )
+  var plan = changed_plan(`"neighbor": "12"`, `"neighbor": "10"`)
+  plan = changed(plan, `["10L", "10R", "11"]`, `["10", "11"]`)
   (stand, expected) = each(("10", "neighbor BA85, pushback_lane BA85"), ("10L", ""), ("10R", ""))
-  reply =
-    respond(plan, stale_plan: false, Header { id: 1 }, request("AF12", stand, "13:00", "14:00"))
-  expect json.decode_strict<Answer>(reply).summary() == expected
+  expect ask_with_plan(plan, request("AF12", stand, "13:00", "14:00")).summary() == expected
 }
 
 test "a flight isn't in its own way" { expect ask("BA85", "11", "12:30", "14:30").summary() == "" }
 
 test "times in different zones are compared as instants" {
-  late = request("AF12", "10L", "11:14", "12:00").replace("Z", "+01:00")
+  late = changed(request("AF12", "10L", "11:14", "12:00"), "Z", "+01:00")
   expect reply_to(late).contains(
     `{"rule":"overlapping_stand","flight":"EK29","stand":"10",`
       + `"arrival":"2027-01-07T08:00:00Z","departure":"2027-01-07T10:00:00Z"}`
@@ -162,8 +157,8 @@ test "times in different zones are compared as instants" {
 
 test "times count to the millisecond, and anything finer is dropped" {
   until_buffer = request("AF12", "10L", "07:00", "07:45")
-  expect reply_to(until_buffer.replace("45:00Z", "45:00.0009Z")).contains(`"fits":true`)
-  expect reply_to(until_buffer.replace("45:00Z", "45:00.001Z"))
+  expect reply_to(changed(until_buffer, "45:00Z", "45:00.0009Z")).contains(`"fits":true`)
+  expect reply_to(changed(until_buffer, "45:00Z", "45:00.001Z"))
     .contains(`"earlier":{"arrival":"2027-01-07T06:59:59.999Z","departure":"2027-01-07T07:45:00Z"}`)
 }
 
@@ -184,9 +179,9 @@ test "no time is suggested for a flight that fits, or a stand that never will" {
 }
 
 test "no time is suggested beyond the calendar's ends" {
-  endless = request("KL07", "11", "00:00", "23:59")
-    .replace("2027-01-07T00", "0000-01-01T00")
-    .replace("2027-01-07T23", "9999-12-31T23")
+  var endless = request("KL07", "11", "00:00", "23:59")
+  endless = changed(endless, "2027-01-07T00", "0000-01-01T00")
+  endless = changed(endless, "2027-01-07T23", "9999-12-31T23")
   reply = json.decode_strict<Answer>(reply_to(endless))
   expect reply.summary() == "same_stand BA85" and reply.times() == "none or none"
 }
@@ -307,13 +302,13 @@ fn ask_with_plan(plan_json: Str, datagram: Str) -> Answer {
 }
 
 test "the buffer follows a hold" {
-  plan = sample.plan_json.replace(`"pushback_minutes": 5`, `"pushback_minutes": 20`)
+  plan = changed_plan(`"pushback_minutes": 5`, `"pushback_minutes": 20`)
   datagram = request("ZZ1", "10R", "06:28", "07:28", new_flight + search(250))
   expect ask_with_plan(plan, datagram).places()
     == ["10R 10:20-11:20", "11 06:28-07:50", "14 08:00-09:00", "10L 10:20-11:20", "10 10:20-11:20"]
 
   // That pushback outlasts the buffer. Here, it's the buffer alone that rules out a hold on 10R.
-  buffered = sample.plan_json.replace(`"buffer_minutes": 15`, `"buffer_minutes": 30`)
+  buffered = sample.with_buffer(30)
   expect ask_with_plan(buffered, datagram).places()[..2] == ["10R 10:30-11:30", "11 06:28-07:35"]
 }
 
@@ -337,7 +332,7 @@ test "a flight that fits gets options too, and those after the first 20 are coun
   })
 
   end_of_stands = "],\n  \"neighbor_limits\""
-  plan = sample.plan_json.replace(end_of_stands, added.join("") + end_of_stands)
+  plan = changed_plan(end_of_stands, added.join("") + end_of_stands)
   reply = ask_with_plan(plan, request("ZZ1", "11", "17:00", "18:00", new_flight + search(0)))
   stands: List<Text> = ["11", "10L", "10R", "14"] + names + ["10"]
   expect reply.places() == stands[..20].map(stand => "{stand} 17:00-18:00")
@@ -375,7 +370,8 @@ test "a flight may arrive just as a pushback begins, or begin to taxi in just as
     ("07:37:59.999", "taxi_lane AF12"),
     ("07:38:00", ""),
   )
-  expect ask_taxiing(zz1("11", "07:33", "08:33").replace("07:33:00", arrival)).summary() == expected
+  expect ask_taxiing(changed(zz1("11", "07:33", "08:33"), "07:33:00", arrival)).summary()
+    == expected
 }
 
 test "a flight can't push back into a lane while another taxis in along it" {
@@ -386,7 +382,7 @@ test "a flight can't push back into a lane while another taxis in along it" {
 }
 
 test "a flight may taxi in on another lane, behind another flight, or during its planned pushback" {
-  expect ask_taxiing(zz1("12", "07:33", "08:33").replace("passport_control", "domestic")).fits
+  expect ask_taxiing(changed(zz1("12", "07:33", "08:33"), "passport_control", "domestic")).fits
   expect ask_taxiing(zz1("11", "06:31", "07:15")).fits
   expect ask_taxiing(request("AF12", "11", "07:33", "08:33")).fits
 }
@@ -404,7 +400,7 @@ test "a stand that's in no lane gets neither lane check" {
   datagram = zz1("11", "07:33", "10:02")
   expect ask_taxiing(datagram).summary() == "pushback_lane EK29, taxi_lane AF12"
 
-  plan = sample.with_taxi_in("3").replace(`["10L", "10R", "11"]`, `["10L", "10R"]`)
+  plan = changed(sample.with_taxi_in("3"), `["10L", "10R", "11"]`, `["10L", "10R"]`)
   expect ask_with_plan(plan, datagram).fits
 }
 
@@ -413,7 +409,7 @@ test "there's no `taxi_lane` if taxiing in or pushing back takes no time" {
     sample.with_taxi_in("0"),
     sample.with_taxi_in("null"),
     sample.plan_json,
-    sample.with_taxi_in("10").replace(`"pushback_minutes": 5`, `"pushback_minutes": 0`),
+    changed(sample.with_taxi_in("10"), `"pushback_minutes": 5`, `"pushback_minutes": 0`),
   ] {
     expect ask_with_plan(plan, zz1("11", "07:33", "08:33")).fits
     expect ask_with_plan(plan, zz1("11", "07:00", "07:58")).fits
@@ -433,7 +429,7 @@ test "`earlier` is left out once it's too late to begin taxiing in" {
 }
 
 test "taxiing in limits `earlier` even on a stand with no lane, and limits no other suggestion" {
-  plan = sample.with_taxi_in("3").replace(`["12", "14"]`, `["12"]`)
+  plan = changed(sample.with_taxi_in("3"), `["12", "14"]`, `["12"]`)
   expect ask_with_plan(plan, zz1("14", "05:00", "05:46", now_is("04:57"))).earlier is none
 
   reply = ask_with_plan(plan, zz1("14", "07:54", "09:00", search(1) + now_is("07:54")))
@@ -475,7 +471,7 @@ test "a conflict on a stand is over once the buffer ends, but the stand still ha
   reply = ask_with_plan(sample.plan_json, over)
   expect reply.summary() == "same_stand KL07" and reply.places() == ["14 07:50-09:00"]
 
-  changed = each(over.replace("07:55:00", "07:54:59.999"), over.replace(`"C"`, `"D"`))
+  changed = each(changed(over, "07:55:00", "07:54:59.999"), changed(over, `"C"`, `"D"`))
   expect ask_with_plan(sample.plan_json, changed).places().is_empty()
 }
 
@@ -492,9 +488,7 @@ test "a parked flight isn't held once either of the two pushbacks has ended" {
   expect reply.summary() == "pushback_lane EK29" and reply.places() == ["11 09:00-{expected}"]
 }
 
-fn ask_without_buffer(datagram: Str) -> Answer {
-  ask_with_plan(sample.plan_json.replace(`"buffer_minutes": 15`, `"buffer_minutes": 0`), datagram)
-}
+fn ask_without_buffer(datagram: Str) -> Answer { ask_with_plan(sample.with_buffer(0), datagram) }
 
 test "with no buffer, a stand is blocked until its aircraft has backed out" {
   reply = ask_without_buffer(zz1("10L", "07:31", "07:50"))
@@ -504,10 +498,10 @@ test "with no buffer, a stand is blocked until its aircraft has backed out" {
 test "with no buffer, either flight's pushback blocks overlapping stands and limits neighbors" {
   (datagram, expected) = each(
     (zz1("10R", "10:04", "11:00"), "overlapping_stand EK29"),
-    (zz1("11", "10:04", "11:00").replace(`"C"`, `"E"`), "neighbor EK29"),
+    (changed(zz1("11", "10:04", "11:00"), `"C"`, `"E"`), "neighbor EK29"),
   )
   expect ask_without_buffer(datagram).summary() == expected
-  expect ask_without_buffer(datagram.replace("10:04", "10:05")).fits
+  expect ask_without_buffer(changed(datagram, "10:04", "10:05")).fits
   expect ask_without_buffer(zz1("10R", "07:00", "07:56")).summary() == "overlapping_stand EK29"
 }
 
@@ -538,7 +532,7 @@ test "a request is refused for its form first, then for its stand, and then for 
 test "every kind of reply has its request's id, and says whether the plan is stale" {
   (stand, outcome) = each(("14", `"fits":true`), ("12", `"fits":false`), ("13", `"error":`))
   stale_plan = each(false, true)
-  datagram = request("AF12", stand, "20:00", "21:00").replace(`"id":1`, `"id":-7`)
+  datagram = changed(request("AF12", stand, "20:00", "21:00"), `"id":1`, `"id":-7`)
   header = read_header(datagram) else panic("that isn't a request")
   expect respond(sample.plan(), stale_plan, header, datagram)
     .starts_with("\{\"reply_to\":-7,\"stale_plan\":{stale_plan},{outcome}")
