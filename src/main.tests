@@ -3,7 +3,7 @@ import json
 import server/scenarios {
   checkpoint, remove_file, send_sigterm, udp_connect_to, wait, write_bytes, write_file,
 }
-import ./sample { changed, changed_plan, request, with_member }
+import ./sample { changed, changed_plan, request, with_member, zz1 }
 
 with scenarios
 
@@ -164,13 +164,7 @@ test "a new plan that makes no sense isn't taken up, and the log says why" {
 }
 
 // A flight that isn't in the plan asks for stand 10R, while EK29 is on stand 10.
-fn request_for_10r() -> Text {
-  changed(
-    request("ZZ1", "10R", "08:30", "09:30", `,"size":"C","arrival_route":"passport_control"`),
-    `"id":1`,
-    `"id":7`,
-  )
-}
+fn request_for_10r() -> Text { changed(zz1("10R", "08:30", "09:30"), `"id":1`, `"id":7`) }
 
 const answer_for_10r = `{"reply_to":7,"stale_plan":false,"fits":false,`
   + `"conflicts":[{"rule":"overlapping_stand","flight":"EK29","stand":"10",`

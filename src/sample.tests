@@ -1,4 +1,6 @@
-// The example plan, and short ways to ask about it. All its flights are on one day.
+// The example plan, and short ways to change it and to write requests. All its flights are on one
+// day.
+import json { Json }
 import ./airport { Plan }
 import ./plan_file
 
@@ -27,14 +29,64 @@ pub fn with_buffer(minutes: Int) -> Text {
 // The example plan, with this JSON as its `taxi_in_minutes`.
 pub fn with_taxi_in(value: Str) -> Text { with_member(plan_json, "taxi_in_minutes", value) }
 
+pub const taxiing_plan: Text = with_taxi_in("3")
+
 // Takes a time of day, such as "09:30" or "09:29:59.999".
 pub fn timestamp(clock: Str) -> Text {
   seconds = if clock.count(":") == 1 { ":00" } else { "" }
   "2027-01-07T{clock}{seconds}Z"
 }
 
-// `more` has any further members, each after a comma.
-pub fn request(flight: Str, stand: Str, arrival: Str, departure: Str, more: Str = "") -> Text {
-  times = "\"arrival\":\"{timestamp(arrival)}\",\"departure\":\"{timestamp(departure)}\""
-  "\{\"id\":1,\"flight\":\"{flight}\",\"stand\":\"{stand}\",{times}{more}}"
+data Request is Json {
+  id: Int,
+  flight: Text,
+  stand: Text,
+  arrival: Text,
+  departure: Text,
+  size: Text?,
+  arrival_route: Text?,
+  max_delay_minutes: Int?,
+  now: Text?,
+}
+
+// Each time is a time of day, and `max_delay` is in minutes.
+pub fn request(
+  flight: Str,
+  stand: Str,
+  arrival: Str,
+  departure: Str,
+  size: Str? = none,
+  route: Str? = none,
+  max_delay: Int? = none,
+  now: Str? = none,
+) -> Text {
+  json.encode(Request {
+    id: 1,
+    flight,
+    stand,
+    arrival: timestamp(arrival),
+    departure: timestamp(departure),
+    size,
+    arrival_route: route,
+    max_delay_minutes: max_delay,
+    now: now.map(clock => timestamp(clock)),
+  })
+}
+
+// ZZ1 is a flight that isn't in the plan.
+pub fn zz1(
+  stand: Str,
+  arrival: Str,
+  departure: Str,
+  size: Str = "C",
+  route: Str = "passport_control",
+  max_delay: Int? = none,
+  now: Str? = none,
+) -> Text {
+  request("ZZ1", stand, arrival, departure, size, route, max_delay, now)
+}
+
+// AF12 runs late on its planned stand, and so is in EK29's way.
+pub fn late_af12(max_delay: Int? = none, now: Str? = none) -> Text {
+  request("AF12", "10L", "07:00", "08:30", max_delay: max_delay, now: now)
 }
