@@ -39,6 +39,11 @@ pub Route is Json
 // Milliseconds since 1970, in the years that RFC 3339 can write.
 pub type Instant = Int where time.min_millis <= it <= time.max_millis
 
+// Whether a time in a request or a reply stands for this instant.
+pub spec fn shows_time(shown: time.Timestamp?, at: Instant) -> Bool {
+  shown is some(written) and written.moment().ms() == at
+}
+
 pub data Stay { arrival: Instant, departure: Instant } where arrival < departure
 
 // Returns none unless the departure is after the arrival.

@@ -2,6 +2,7 @@
 import json { Json }
 import ./plan_file
 import ./protocol
+import ./requests
 import ./sample
 
 // An answer, in the words that the tests compare.
@@ -16,7 +17,7 @@ pub data Summary {
 }
 
 pub fn reply_to(request: Str, plan: Str = sample.plan_json) -> Text {
-  header = protocol.read_header(request) else panic("that isn't a request")
+  header = requests.read_header(request) else panic("that isn't a request")
   protocol.respond(plan_file.parse(plan), stale_plan: false, header, request)
 }
 

@@ -13,6 +13,7 @@ import serving
 import tasks
 import ./current_plan { Current, Loaded }
 import ./protocol
+import ./requests
 import ./tokens
 
 data Options is cli.Cli {
@@ -44,7 +45,7 @@ fn handle_datagram(socket: net.Socket, issuer: tokens.Issuer, plan_path: Path, d
   // request, and is given the outcome.
   claim before protocol.respond(plan, stale_plan, header, bytes) {
     bytes == datagram.bytes
-      and protocol.read_header(bytes) == header
+      and requests.read_header(bytes) == header
       and plan.is_consistent()
       and any Loaded.is_stale(loaded, path) returned is_stale {
         identical(loaded.plan, plan) and path == plan_path and is_stale == stale_plan
@@ -58,7 +59,7 @@ fn handle_datagram(socket: net.Socket, issuer: tokens.Issuer, plan_path: Path, d
   claim before Udp.reply(_, to, bytes) {
     to == datagram.sender and any tokens.Issuer.judge(_, address, header, _) returned verdict {
       address == to.endpoint()?.address
-        and protocol.read_header(datagram.bytes) == header
+        and requests.read_header(datagram.bytes) == header
         and match verdict {
           :answer => any protocol.respond(_, _, _, _) returned text { bytes == text.bytes }
           :challenge(text) => bytes == text.bytes and bytes.size <= datagram.bytes.size
@@ -68,12 +69,12 @@ fn handle_datagram(socket: net.Socket, issuer: tokens.Issuer, plan_path: Path, d
   }
 
   // Every request gets something back, unless it's too short for a challenge.
-  claim if protocol.read_header(datagram.bytes) is not none
+  claim if requests.read_header(datagram.bytes) is not none
       and datagram.sender.endpoint() is not none {
     Udp.reply called or tokens.Issuer.judge returned :ignore
   }
 
-  header = protocol.read_header(datagram.bytes) else return
+  header = requests.read_header(datagram.bytes) else return
   sender = datagram.sender.endpoint() else return  // Only a Unix socket's sender has no address.
   reply = match issuer.judge(sender.address, header, datagram.bytes.size) {
     :ignore => return

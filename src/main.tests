@@ -253,13 +253,12 @@ const challenge_start = `{"reply_to":7,"error":"token_needed","token":"`
 
 test "a request may begin with a byte-order mark" {
   with_server(() => {
-    mark: List<u8> = [0xef, 0xbb, 0xbf]
-    challenge = send("screen", concat([mark, request_for_10r()]))
+    challenge = send("screen", concat([sample.byte_order_mark, request_for_10r()]))
     expect challenge.starts_with(challenge_start)
 
     signed = with_token(request_for_10r(), challenge)
     expect send("screen", signed) == answer_for_10r
-    expect send("screen", concat([mark, signed])) == answer_for_10r
+    expect send("screen", concat([sample.byte_order_mark, signed])) == answer_for_10r
   })
 }
 

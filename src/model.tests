@@ -4,6 +4,7 @@ import json { Json }
 import random
 import ./plan_file
 import ./protocol
+import ./requests
 
 data Airport is Json {
   buffer_minutes: Int,
@@ -266,7 +267,7 @@ fn ask(airport: Airport, visit: Visit, extras: Extras) -> Reply {
   request =
     json.encode(extras).trim_suffix("}") + json.encode(visit).replace(`{"name"`, `,"flight"`)
   plan = plan_file.parse(json.encode(airport))
-  json.decode<Reply>(protocol.respond(plan, stale_plan: false, protocol.Header { id: 1 }, request))
+  json.decode<Reply>(protocol.respond(plan, stale_plan: false, requests.Header { id: 1 }, request))
 }
 
 fn ask_and_compare(airport: Airport, visit: Visit, extras: Extras = Extras {}) -> Reply {

@@ -37,6 +37,8 @@ pub fn timestamp(clock: Str) -> Text {
   "2027-01-07T{clock}{seconds}Z"
 }
 
+pub const byte_order_mark: List<u8> = [0xef, 0xbb, 0xbf]
+
 data Request is Json {
   id: Int,
   flight: Text,

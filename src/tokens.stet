@@ -5,7 +5,7 @@ import addr { Addr }
 import codec
 import json { Json }
 import sha256
-import ./protocol { Header }
+import ./requests { Header }
 
 // Tokens are worked out from the key, so the server stores nothing for each address.
 pub type Issuer { key: List<u8> } where key.size == 32
