@@ -30,7 +30,7 @@ fn restricts(a: Flight, b: Flight) -> Bool {
   })
 }
 
-// A flight doesn't clash with its own place in the plan, which the proposal would replace.
+// A flight doesn't clash with its own entry in the plan, which the proposal would replace.
 fn clash_in_space(kind: Clash, a: Flight, b: Flight) -> Bool {
   a.name != b.name and match kind {
     :same_stand => a.stand.name == b.stand.name
@@ -148,7 +148,7 @@ pub fn find(plan: Plan, flight: Flight) -> List<Conflict> {
   found
 }
 
-// Whether both flights would pass every check, if both replaced their places in the plan.
+// Whether both flights would pass every check, if both replaced their entries in the plan.
 pub fn pass_together(plan: Plan, a: Flight, b: Flight) -> Bool {
   suits_stand(a)
     and suits_stand(b)

@@ -128,18 +128,18 @@ fn Airport.nearest(self, visit: Visit, step: Duration, now: Moment?) -> (Moment,
   none
 }
 
-// Makes each trade in a copy of the plan, and asks about both flights again.
+// Makes each swap in a copy of the plan, and asks about both flights again.
 fn Airport.swaps(self, visit: Visit, now: Moment?) -> List<Swap> {
   old_stand = @flights.first_where(flight => flight.name == visit.name)?.stand else visit.stand
   var found = List<Swap>()
   for other in @flights {
     // The flight takes either stand that it could want, and hands over either that it could hold.
-    var trades = List<(Text, Text)>()
+    var stand_pairs = List<(Text, Text)>()
     for taken in [visit.stand, other.stand] {
-      for given in [visit.stand, old_stand] { trades.push_unique((taken, given)) }
+      for given in [visit.stand, old_stand] { stand_pairs.push_unique((taken, given)) }
     }
 
-    for (ours, theirs) in trades {
+    for (ours, theirs) in stand_pairs {
       if visit.arrives_before(now) and ours != visit.stand { continue }
       if other.arrives_before(now) and theirs != other.stand { continue }
       moved: List<Visit> = [Visit { ..visit, stand: ours }, Visit { ..other, stand: theirs }]
@@ -158,7 +158,7 @@ fn Airport.swaps(self, visit: Visit, now: Moment?) -> List<Swap> {
 }
 
 // Tries every departure that's allowed, and every arrival for each, from the earliest.
-fn Airport.option(self, visit: Visit, stand: Str, max_delay: Int, now: Moment?) -> Place? {
+fn Airport.option(self, visit: Visit, stand: Str, max_delay: Int, now: Moment?) -> Option? {
   since = if visit.arrives_before(now) { now } else { none }
   for delay in 0..=max_delay {
     for wait in 0..=delay {
@@ -166,7 +166,7 @@ fn Airport.option(self, visit: Visit, stand: Str, max_delay: Int, now: Moment?) 
       arrival = visit.arrival + 1m * wait
       departure = visit.departure + 1m * delay
       if @conflicts(Visit { ..visit, stand, arrival, departure }, since).is_empty() {
-        return Place { stand, arrival, departure }
+        return Option { stand, arrival, departure }
       }
     }
   }
@@ -174,14 +174,14 @@ fn Airport.option(self, visit: Visit, stand: Str, max_delay: Int, now: Moment?) 
   none
 }
 
-fn Airport.options(self, visit: Visit, max_delay: Int, now: Moment?) -> List<Place> {
+fn Airport.options(self, visit: Visit, max_delay: Int, now: Moment?) -> List<Option> {
   found = @stands.filter_map(stand => @option(visit, stand.name, max_delay, now))
   elsewhere = found
-    .filter(place => place.stand != visit.stand)
-    .sorted_by(place => @stand(place.stand).max_size)
-    .sorted_by(place => place.arrival)
-    .sorted_by(place => place.departure)
-  found.filter(place => place.stand == visit.stand) + elsewhere
+    .filter(option => option.stand != visit.stand)
+    .sorted_by(option => @stand(option.stand).max_size)
+    .sorted_by(option => option.arrival)
+    .sorted_by(option => option.departure)
+  found.filter(option => option.stand == visit.stand) + elsewhere
 }
 
 // ## Random airports
@@ -252,12 +252,12 @@ data Reply is Json {
   earlier: Times?,
   later: Times?,
   swaps: List<Swap>,
-  options: List<Place>?,
+  options: List<Option>?,
 }
 
 data Conflict is Json { rule: Text, flight: Text = "" }
 data Times is Json { arrival: Moment, departure: Moment }
-data Place is Json { stand: Text, arrival: Moment, departure: Moment }
+data Option is Json { stand: Text, arrival: Moment, departure: Moment }
 data Swap is Json { stand: Text, other_flight: Text, other_stand: Text }
 
 // The members of a request that don't describe its flight.
@@ -354,11 +354,11 @@ test "searches match the model's, with and without `now`" {
     now: Moment? = if seed % 3 == 0 { none } else { visit.arrival + 1m * (rng.below(6) - 1) }
     reply = ask_and_compare(airport, visit, Extras { max_delay_minutes: rng.below(12), now })
     state = if visit.arrives_before(now) { "parked" } else { "due" }
-    for place in reply.options else [] {
-      if place.arrival > visit.arrival { seen.increment("{state}, waits") }
-      if place.departure - place.arrival > visit.departure - visit.arrival {
+    for option in reply.options else [] {
+      if option.arrival > visit.arrival { seen.increment("{state}, waits") }
+      if option.departure - option.arrival > visit.departure - visit.arrival {
         seen.increment(
-          if place.arrival > visit.arrival { "waits and is held" } else { "{state}, is held" }
+          if option.arrival > visit.arrival { "waits and is held" } else { "{state}, is held" }
         )
       }
     }
@@ -394,7 +394,7 @@ test "replies and searches match the model's when flights take time to taxi in" 
     if not plain.fits and reply.later != plain.later { seen.increment("later moved") }
     if reply.swaps.size < plain.swaps.size { seen.increment("lost a swap") }
     if reply.swaps.size > plain.swaps.size { seen.increment("gained a swap") }
-    for Place { stand, departure, .. } in reply.options else [] {
+    for Option { stand, departure, .. } in reply.options else [] {
       arrival = visit.arrival + (departure - visit.departure)
       if not airport.conflicts(Visit { ..visit, stand, arrival, departure }).is_empty() {
         seen.increment("only a hold would do")
@@ -413,7 +413,7 @@ test "a parked flight's option matches the model's, however long ago it arrived"
     visit = random_visit(edit rng, "F0")
     now = visit.arrival + 1m * (1 + rng.below(15))
     reply = ask_and_compare(airport, visit, Extras { max_delay_minutes: rng.below(20), now })
-    for Place { departure, .. } in reply.options else [] {
+    for Option { departure, .. } in reply.options else [] {
       for conflict in airport.conflicts(Visit { ..visit, departure }) {
         seen.increment(conflict.cut(' ').0)
         if departure > visit.departure { seen.increment("is held as well") }

@@ -1,4 +1,4 @@
-// Finds the flights that could trade stands with the proposed one. Nobody's times change.
+// Finds the flights that could swap stands with the proposed one. Nobody's times change.
 import ./airport { Flight, Instant, Plan }
 import ./conflicts
 
@@ -49,9 +49,9 @@ spec fn gives_up_planned(swap: Swap, plan: Plan, flight: Flight, other: Flight) 
     and swap.other.stand == planned.stand
 }
 
-// Whether `swap` trades stands with `other`, which is in the way on the stand that the flight would
-// get.
-spec fn is_trade(swap: Swap, plan: Plan, flight: Flight, other: Flight) -> Bool {
+// Whether `swap` has one of those forms, and `other` is in the way on the stand that the flight
+// would get.
+spec fn is_candidate(swap: Swap, plan: Plan, flight: Flight, other: Flight) -> Bool {
   moves_only_stands(swap, flight, other)
     and (gives_up_proposed(swap, flight, other) or gives_up_planned(swap, plan, flight, other))
     and conflicts.clash_at_all(plan.timing, swap.flight, other)
@@ -61,8 +61,8 @@ spec fn is_trade(swap: Swap, plan: Plan, flight: Flight, other: Flight) -> Bool 
 // of stands. Of two for one stand, the one that hands over the proposed stand is first.
 spec fn rank(swap: Swap, plan: Plan, flight: Flight) -> Int {
   if swap.flight.stand.name == flight.stand.name { return -1 }
-  place = plan.stands.keys().find(swap.flight.stand.name) else -1
-  if swap.other.stand.name == flight.stand.name { 2 * place } else { 2 * place + 1 }
+  position = plan.stands.keys().find(swap.flight.stand.name) else -1
+  if swap.other.stand.name == flight.stand.name { 2 * position } else { 2 * position + 1 }
 }
 
 spec fn is_in_order(swaps: [Swap], plan: Plan, flight: Flight) -> Bool {
@@ -89,10 +89,10 @@ pub fn find(plan: Plan, flight: Flight, now: Instant?) -> List<Swap> {
     any other in plan.flights { moves_only_stands(swap, flight, other) }
   }
 
-  // A suggested swap is a trade with a flight that's in the way.
+  // A suggested swap is with a flight that's in the way.
   claim if plan.is_consistent() {
     every swap in result {
-      any other in plan.flights { is_trade(swap, plan, flight, other) }
+      any other in plan.flights { is_candidate(swap, plan, flight, other) }
     }
   }
 
@@ -103,13 +103,13 @@ pub fn find(plan: Plan, flight: Flight, now: Instant?) -> List<Swap> {
     }
   }
 
-  // **No swap is missed.** Each trade after which both flights would pass is suggested, unless it's
+  // **No swap is missed.** Each swap after which both flights would pass is suggested, unless it's
   // too late.
   claim every other in plan.flights {
     every swap: Swap {
       every after: Plan {
         if plan.is_consistent()
-            and is_trade(swap, plan, flight, other)
+            and is_candidate(swap, plan, flight, other)
             and is_in_time(swap, flight, other, now)
             and is_outcome(after, plan, swap)
             and is_whole(after, plan, swap)
@@ -135,9 +135,9 @@ fn moves_parked(swap: Swap, flight: Flight, now: Instant?) -> Bool {
     or (flight.has_parked(now) and swap.flight.stand.name != flight.stand.name)
 }
 
-// **Planned stands.** Whichever stand was proposed, two flights that could simply trade the stands
+// **Planned stands.** Whichever stand was proposed, two flights that could simply swap the stands
 // that they have in the plan are told so, unless it's too late.
-pub proof fn planned_stands_are_traded(
+pub proof fn planned_stands_are_swapped(
   plan: Plan,
   flight: Flight,
   planned: Flight,
@@ -172,14 +172,14 @@ fn candidates(plan: Plan, flight: Flight) -> List<Swap> {
 
   claim if plan.is_consistent() {
     every swap in result {
-      any other in plan.flights { is_trade(swap, plan, flight, other) }
+      any other in plan.flights { is_candidate(swap, plan, flight, other) }
     }
   }
 
   claim every other in plan.flights {
     every swap: Swap {
       if plan.is_consistent()
-          and is_trade(swap, plan, flight, other)
+          and is_candidate(swap, plan, flight, other)
           and is_only_obstacle(plan, swap.flight, other) {
         result.has(swap)
       }
@@ -202,7 +202,7 @@ fn candidates(plan: Plan, flight: Flight) -> List<Swap> {
     invariant every other in plan.flights {
       every swap: Swap {
         if plan.is_consistent()
-            and is_trade(swap, plan, flight, other)
+            and is_candidate(swap, plan, flight, other)
             and is_only_obstacle(plan, swap.flight, other) {
           found.has(swap)
             or (swap.flight.stand.name != flight.stand.name and _rest.has(other.stand.name))
@@ -216,7 +216,7 @@ fn candidates(plan: Plan, flight: Flight) -> List<Swap> {
       }
     }
 
-    if name == flight.stand.name { continue }  // Trading a stand for itself would move nobody.
+    if name == flight.stand.name { continue }  // Swapping a stand for itself would move nobody.
     moved = flight.on(stand)
     if only_obstacle(plan, moved) is some(other) and other.stand.name == name {
       found.push(Swap { flight: moved, other: other.on(flight.stand) })

@@ -14,7 +14,7 @@ fn visit(name: Name, stand: Name, arrival: airport.Instant, departure: airport.I
   }
 }
 
-test "a late flight trades its stand with one that will have left in time" {
+test "a late flight swaps its stand with one that will have left in time" {
   expect ask(late_af12()).swaps == ["14, and KL07 to 10L"]
 }
 
@@ -22,12 +22,12 @@ test "a flight gets the proposed stand if the one in its way can have its old st
   expect ask(request("AF12", "14", "06:30", "07:30")).swaps == ["14, and KL07 to 10L"]
 }
 
-test "two flights trade their planned stands, even if the proposed stand suits neither" {
+test "two flights swap their planned stands, even if the proposed stand suits neither" {
   // Both flights' passengers need passport control, which stand 12 doesn't lead to.
   expect ask(request("AF12", "12", "07:00", "08:30")).swaps == ["14, and KL07 to 10L"]
 }
 
-test "a flight that's too large trades with one that has a stand to spare" {
+test "a flight that's too large swaps with one that has a stand to spare" {
   expect ask(zz1("10L", "15:00", "17:00", size: "D", route: "domestic")).swaps
     == ["12, and LM44 to 10L"]
 }
