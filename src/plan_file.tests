@@ -16,6 +16,33 @@ test "a plan that doesn't make sense is refused" {
   expect parse_changed("T10:00", "T08:00") fails :departs_too_soon("EK29")
 }
 
+fn reason_against(plan: Str) -> Text? {
+  _ = parse(plan) catch reason { return "{reason}" }
+  none
+}
+
+test "a plan with several mistakes is refused for the first of them, in this order" {
+  mistakes = [
+    (`"name": "14"`, `"name": "12"`, "stand 12 is listed twice"),
+    (`"10R", "10R"]`, `"10R", "10R", "10X"]`, "there's no stand 10X"),
+    (`"10R"]`, `"10R", "10R"]`, "stand 10 combines 10R twice"),
+    (`"neighbor": "12"`, `"neighbor": "11"`, "stand 11 can't be its own neighbor"),
+    (`"neighbor": "14"`, `"neighbor": "15"`, "there's no stand 15"),
+    (`"11"]`, `"11", "11"]`, "lane west lists stand 11 twice"),
+    (`"east"`, `"west"`, "lane west is listed twice"),
+    (`["12", "14"]`, `["12", "41"]`, "there's no stand 41"),
+    ("T10:00", "T08:00", "flight EK29 has to depart after it arrives"),
+    (`"KL07"`, `"AF12"`, "flight AF12 is listed twice"),
+    (`"stand": "14"`, `"stand": "13"`, "there's no stand 13"),
+  ]
+
+  var plan: Text = sample.plan_json
+  for (before, after, reason) in reverse mistakes {
+    plan = changed(plan, before, after)
+    expect reason_against(plan) == reason
+  }
+}
+
 type SmallStand = a | b | c
 type StandList = List<SmallStand> where it.size <= 4
 
