@@ -187,7 +187,18 @@ pub fn parse(contents: [u8]) -> Plan fails Invalid {
   }
 
   file = json.decode_strict<PlanFile>(contents) catch e { fail :bad_json(e) }
-  check_stands(file)
+
+  // A plan with several mistakes is refused for the first that's found, in this order.
+  known = stands_by_name(file)
+  for entry in file.stands { check_parts(entry, known) }
+  prove every entry in file.stands {
+    every part in entry.parts() {
+      any small in file.stands { small.name == part and small.parts().is_empty() }
+    }
+  }
+
+  check_limits(file.neighbor_limits, known)
+  check_lanes(file.pushback_lanes, known)
   stands = build_stands(file)
   flights = build_flights(file.flights, stands)
   timing = Timing {
@@ -199,72 +210,77 @@ pub fn parse(contents: [u8]) -> Plan fails Invalid {
   Plan { timing, stands, flights }
 }
 
-fn first_repeat(names: [Name]) -> Name? {
-  claim if result is some(name) { is_repeated(name, names) } else { has_no_repeat(names) }
+// The position of the first name that has come before.
+fn first_repeat(names: [Name]) -> Size? {
+  claim if result is some(at) {
+    at < names.size and is_repeated(names[at], names)
+  } else {
+    has_no_repeat(names) and every at, name in names { not names[..at].has(name) }
+  }
 
-  var seen = Set<Name>()
+  var seen = Set<Str>()
   for at, name in names {
     invariant every listed: Name {
       names[..at].count(other => other == listed) == if seen.has(listed) { 1 } else { 0 }
     }
 
-    if not seen.add(name) { return name }
+    if not seen.add(name) { return at }
   }
 
   none
 }
 
-// A mistyped name would silently turn a check off, so every name has to be a stand's, and no list
-// may have one twice.
-fn check_stands(file: PlanFile) fails Invalid {
-  claim if succeeds { has_distinct_stands(file) and has_no_repeat_in_lists(file) }
+fn stands_by_name(file: PlanFile) -> Map<Name, StandEntry> fails Invalid {
   claim if succeeds {
-    every entry in file.stands {
-      every part in entry.parts() {
-        any small in file.stands { small.name == part and small.parts().is_empty() }
-      }
-    }
+    has_distinct_stands(file)
+      and every name, entry in result { entry.name == name and file.stands.has(entry) }
   }
 
-  var is_combined = Map<Name, Bool>()
-  for entry in file.stands {
-    invariant every name, combined in is_combined {
-      any listed in file.stands {
-        listed.name == name and combined == not listed.parts().is_empty()
-      }
-    }
+  names = file.stands.map(entry => entry.name)
+  if first_repeat(names) is some(at) { fail :repeated_stand(names[at]) }
+  Map.of(file.stands, entry => (entry.name, entry))
+}
 
-    if is_combined.has(entry.name) { fail :repeated_stand(entry.name) }
-    is_combined[entry.name] = not entry.parts().is_empty()
+// A mistyped name would silently turn a check off, so every name has to be a stand's.
+fn stand_named(known: Map<Name, StandEntry>, name: Name) -> read StandEntry fails Invalid {
+  known.get(name) else fail :unknown_stand(name)
+}
+
+spec fn has_plain_parts(entry: StandEntry, known: Map<Name, StandEntry>) -> Bool {
+  every part in entry.parts() { known.get(part) is some(small) and small.parts().is_empty() }
+}
+
+fn check_parts(entry: StandEntry, known: Map<Name, StandEntry>) fails Invalid {
+  claim if succeeds {
+    has_no_repeat(entry.parts()) and has_plain_parts(entry, known)
   }
 
-  for at, entry in file.stands {
-    invariant every done in file.stands[..at] {
-      every part in done.parts() { is_combined.get(part) == false }
-    }
-
-    for part in entry.parts() {
-      if not is_combined.has(part) { fail :unknown_stand(part) }
-      if is_combined[part] { fail :part_is_combined(entry.name, part) }
-    }
-
-    if first_repeat(entry.parts()) is some(part) { fail :repeated_part(entry.name, part) }
+  parts = entry.parts()
+  for part in parts {
+    if not stand_named(known, part).parts().is_empty() { fail :part_is_combined(entry.name, part) }
   }
 
-  for limit in file.neighbor_limits {
-    if not is_combined.has(limit.stand) { fail :unknown_stand(limit.stand) }
-    if not is_combined.has(limit.neighbor) { fail :unknown_stand(limit.neighbor) }
+  if first_repeat(parts) is some(at) { fail :repeated_part(entry.name, parts[at]) }
+}
+
+fn check_limits(limits: [LimitEntry], known: Map<Name, StandEntry>) fails Invalid {
+  for limit in limits {
+    _ = stand_named(known, limit.stand)
+    _ = stand_named(known, limit.neighbor)
     if limit.stand == limit.neighbor { fail :own_neighbor(limit.stand) }
   }
+}
 
-  var lane_names = Set<Name>()
-  for lane in file.pushback_lanes {
-    if not lane_names.add(lane.name) { fail :repeated_lane(lane.name) }
-    for name in lane.stands {
-      if not is_combined.has(name) { fail :unknown_stand(name) }
-    }
+fn check_lanes(lanes: [LaneEntry], known: Map<Name, StandEntry>) fails Invalid {
+  claim if succeeds {
+    every lane in lanes { has_no_repeat(lane.stands) }
+  }
 
-    if first_repeat(lane.stands) is some(name) { fail :repeated_in_lane(lane.name, name) }
+  repeated = first_repeat(lanes.map(lane => lane.name))
+  for position, lane in lanes {
+    if position == repeated { fail :repeated_lane(lane.name) }
+    for name in lane.stands { _ = stand_named(known, name) }
+    if first_repeat(lane.stands) is some(at) { fail :repeated_in_lane(lane.name, lane.stands[at]) }
   }
 }
 
@@ -311,9 +327,12 @@ fn build_flights(entries: [FlightEntry], stands: Map<Name, Frozen<Stand>>) -> Li
     }
   }
 
-  var flights = List<Flight>(), names = Set<Name>()
-  for entry in entries {
-    if not names.add(entry.name) { fail :repeated_flight(entry.name) }
+  repeated = first_repeat(entries.map(entry => entry.name))
+  var flights = List<Flight>()
+  for position, entry in entries {
+    invariant if repeated is some(at) { position <= at }
+
+    if position == repeated { fail :repeated_flight(entry.name) }
     stand = stands.get(entry.stand) else fail :unknown_stand(entry.stand)
     stay =
       airport.stay_between(entry.arrival, entry.departure) else fail :departs_too_soon(entry.name)
