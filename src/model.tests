@@ -5,6 +5,7 @@ import random
 import ./plan_file
 import ./protocol
 import ./requests
+import ./sample { changed }
 
 data Airport is Json {
   buffer_minutes: Int,
@@ -46,7 +47,8 @@ fn meet(a: [Int], b: [Int], since: Moment?) -> Bool {
   a.any(minute => b.has(minute) and not (since is some(at) and minute * 60 < at.seconds()))
 }
 
-fn Airport.parked(self, visit: Visit) -> List<Int> {
+// The minutes for which the stand is taken: the stay, the buffer and the pushback.
+fn Airport.blocking_stand(self, visit: Visit) -> List<Int> {
   minutes(visit.arrival, visit.departure + 1m * @buffer_minutes) + @backing_out(visit)
 }
 
@@ -77,7 +79,7 @@ fn Airport.rules_broken(self, a: Visit, b: Visit, since: Moment? = none) -> List
   var rules = List<Text>()
   if a.name == b.name { return rules }
 
-  if meet(@parked(a), @parked(b), since) {
+  if meet(@blocking_stand(a), @blocking_stand(b), since) {
     if a.stand == b.stand {
       rules.push("same_stand")
     } else if @ground(a).any(name => @ground(b).has(name)) {
@@ -244,6 +246,18 @@ fn random_airport(edit rng: random.Rng) -> Airport {
   }
 }
 
+// Most stands share a lane, so that clearing one flight's way often runs into another's.
+fn airport_with_taxiing(edit rng: random.Rng) -> Airport {
+  var airport = random_airport(edit rng)
+  airport.taxi_in_minutes = rng.below(7)
+  airport.pushback_lanes.push(Lane {
+    name: "busy",
+    stands: stand_names.filter(_ => rng.below(4) > 0),
+  })
+
+  airport
+}
+
 // ## The comparison
 
 data Reply is Json {
@@ -265,12 +279,12 @@ data Extras is Json { id: Int = 1, max_delay_minutes: Int? = none, now: Moment? 
 
 fn ask(airport: Airport, visit: Visit, extras: Extras) -> Reply {
   request =
-    json.encode(extras).trim_suffix("}") + json.encode(visit).replace(`{"name"`, `,"flight"`)
+    json.encode(extras).trim_suffix("}") + changed(json.encode(visit), `{"name"`, `,"flight"`)
   plan = plan_file.parse(json.encode(airport))
   json.decode<Reply>(protocol.respond(plan, stale_plan: false, requests.Header { id: 1 }, request))
 }
 
-fn ask_and_compare(airport: Airport, visit: Visit, extras: Extras = Extras {}) -> Reply {
+fn ask_and_compare(airport: Airport, visit: Visit, extras: Extras) -> Reply {
   reply = ask(airport, visit, extras)
   now = extras.now
   conflicts = airport.conflicts(visit)
@@ -285,160 +299,215 @@ fn ask_and_compare(airport: Airport, visit: Visit, extras: Extras = Extras {}) -
   reply
 }
 
-test "replies match the model's" {
+// One question about one airport, and the random numbers that it was drawn from.
+data Trial { seed: Int, rng: random.Rng, airport: Airport, visit: Visit, extras: Extras }
+
+// Draws an airport and a visit for each seed, lets `vary` change them, and compares the reply with
+// the model's. `count` counts the cases that came up, so that a test can't pass by missing them.
+fn run_trials<E>(
+  seeds: Int,
+  draw_airport: fn(edit random.Rng) -> Airport,
+  vary: fn(edit Trial),
+  count: fn(edit Map<Text, Int>, Trial, Reply) fails E,
+) -> Map<Text, Int> {
   var seen = Map<Text, Int>()
-  for seed in 0..2_000 {
+  for seed in 0..seeds {
     var rng = random.new(u64(seed))
-    airport = random_airport(edit rng)
+    airport = draw_airport(edit rng)
     visit = random_visit(edit rng, "F0")
-    reply = ask_and_compare(airport, visit)
-    for conflict in reply.conflicts { seen.increment(conflict.rule) }
-    for swap in reply.swaps {
-      seen.increment(if swap.stand == visit.stand { "swap to proposed" } else { "swap elsewhere" })
-    }
+    var trial = Trial { seed, rng, airport, visit, extras: Extras {} }
+    vary(edit trial)
+    count(edit seen, trial, ask_and_compare(trial.airport, trial.visit, trial.extras))
   }
 
-  // All six rules and both kinds of swap came up often.
-  expect seen.size == 8 and seen.all((_, count) => count >= 50)
+  seen
+}
+
+// Expects that each of these cases came up often enough, and that no other did.
+fn expect_cases(counts: Map<Text, Int>, at_least: Int, cases: [Text]) {
+  expect counts.keys().sorted() == cases.sorted()
+  expect cases.filter(name => counts[name] < at_least) == []
+}
+
+// Gives a `now` that's from `first` to `last` minutes after the visit's arrival.
+fn Trial.draw_now(edit self, first: Int, last: Int) {
+  @extras.now = @visit.arrival + 1m * (first + @rng.below(last - first + 1))
+}
+
+fn Trial.draw_max_delay(edit self, below: Int) { @extras.max_delay_minutes = @rng.below(below) }
+
+fn Trial.state(self) -> Text {
+  if @visit.arrives_before(@extras.now) { "parked" } else { "due" }
+}
+
+fn Trial.reply_without_now(self) -> Reply { ask(@airport, @visit, Extras { ..@extras, now: none }) }
+
+// ## The tests
+
+test "replies match the model's" {
+  counts = run_trials(2_000, random_airport, vary: _ => {}, count: (seen, trial, reply) => {
+    for conflict in reply.conflicts { seen.increment(conflict.rule) }
+    for swap in reply.swaps {
+      is_proposed = swap.stand == trial.visit.stand
+      seen.increment(if is_proposed { "swap to proposed" } else { "swap elsewhere" })
+    }
+  })
+
+  // There's no `taxi_lane`, since these airports have no `taxi_in_minutes`.
+  expect_cases(counts, at_least: 50, [
+    "too_large", "no_arrival_route", "same_stand", "overlapping_stand", "neighbor", "pushback_lane",
+    "swap to proposed", "swap elsewhere",
+  ])
 }
 
 // The test above seldom gets two swaps in one reply. A long stay among short ones often does.
 test "replies with several swaps match the model's, in order" {
-  var with_several = 0
-  for seed in 0..1_000 {
-    var rng = random.new(u64(seed))
-    var airport = random_airport(edit rng)
-    for edit flight in airport.flights {
-      flight.size = "A"
-      flight.arrival_route = "no_passengers"
-      flight.departure = flight.arrival + 1m
-    }
+  counts = run_trials(
+    1_000,
+    random_airport,
+    vary: trial => {
+      for edit flight in trial.airport.flights {
+        flight.size = "A"
+        flight.arrival_route = "no_passengers"
+        flight.departure = flight.arrival + 1m
+      }
 
-    visit = Visit {
-      ..random_visit(edit rng, "F0"),
-      size: "A",
-      arrival: Moment.epoch(),
-      departure: Moment.epoch() + 25m,
-    }
+      trial.visit.size = "A"
+      trial.visit.arrival = Moment.epoch()
+      trial.visit.departure = Moment.epoch() + 25m
+    },
+    count: (seen, _, reply) => {
+      if reply.swaps.size > 1 { seen.increment("several swaps") }
+    },
+  )
 
-    if ask_and_compare(airport, visit).swaps.size > 1 { with_several += 1 }
-  }
-
-  expect with_several >= 50
+  expect_cases(counts, at_least: 50, ["several swaps"])
 }
 
 test "replies to a request with `now` match the model's" {
-  var seen = Map<Text, Int>()
-  for seed in 0..2_000 {
-    var rng = random.new(u64(seed))
-    airport = random_airport(edit rng)
-    visit = random_visit(edit rng, "F0")
-    now = visit.arrival + 1m * (rng.below(10) - 6)
-    reply = ask_and_compare(airport, visit, Extras { now })
-    timeless = ask(airport, visit, Extras {})
-    state = if visit.arrives_before(now) { "parked" } else { "due" }
-    if reply.earlier != timeless.earlier { seen.increment("{state}, lost earlier") }
-    if reply.swaps != timeless.swaps { seen.increment("{state}, lost a swap") }
-    if not reply.swaps.is_empty() { seen.increment("{state}, kept a swap") }
-  }
+  counts = run_trials(
+    2_000,
+    random_airport,
+    vary: trial => trial.draw_now(-6, 3),
+    count: (seen, trial, reply) => {
+      timeless = trial.reply_without_now()
+      if reply.earlier != timeless.earlier { seen.increment("{trial.state()}, lost earlier") }
+      if reply.swaps != timeless.swaps { seen.increment("{trial.state()}, lost a swap") }
+      if not reply.swaps.is_empty() { seen.increment("{trial.state()}, kept a swap") }
+    },
+  )
 
-  expect seen.size == 6 and seen.all((_, count) => count >= 10)
+  expect_cases(counts, at_least: 10, [
+    "due, lost earlier",
+    "due, lost a swap",
+    "due, kept a swap",
+    "parked, lost earlier",
+    "parked, lost a swap",
+    "parked, kept a swap",
+  ])
 }
 
 test "searches match the model's, with and without `now`" {
-  var seen = Map<Text, Int>()
-  for seed in 0..4_000 {
-    var rng = random.new(u64(seed))
-    airport = random_airport(edit rng)
-    visit = random_visit(edit rng, "F0")
-    now: Moment? = if seed % 3 == 0 { none } else { visit.arrival + 1m * (rng.below(6) - 1) }
-    reply = ask_and_compare(airport, visit, Extras { max_delay_minutes: rng.below(12), now })
-    state = if visit.arrives_before(now) { "parked" } else { "due" }
-    for option in reply.options else [] {
-      if option.arrival > visit.arrival { seen.increment("{state}, waits") }
-      if option.departure - option.arrival > visit.departure - visit.arrival {
-        seen.increment(
-          if option.arrival > visit.arrival { "waits and is held" } else { "{state}, is held" }
-        )
+  counts = run_trials(
+    4_000,
+    random_airport,
+    vary: trial => {
+      if trial.seed % 3 > 0 { trial.draw_now(-1, 4) }
+      trial.draw_max_delay(below: 12)
+    },
+    count: (seen, trial, reply) => {
+      visit = trial.visit
+      for option in reply.options else [] {
+        waits = option.arrival > visit.arrival
+        if waits { seen.increment("{trial.state()}, waits") }
+        if option.departure - option.arrival > visit.departure - visit.arrival {
+          seen.increment(if waits { "waits and is held" } else { "{trial.state()}, is held" })
+        }
       }
-    }
-  }
+    },
+  )
 
-  expect seen.size == 4 and seen.all((_, count) => count >= 5)
-}
-
-// Most stands share a lane, so that clearing one flight's way often runs into another's.
-fn airport_with_taxiing(edit rng: random.Rng) -> Airport {
-  var airport = random_airport(edit rng)
-  airport.taxi_in_minutes = rng.below(7)
-  airport.pushback_lanes.push(Lane {
-    name: "busy",
-    stands: stand_names.filter(_ => rng.below(4) > 0),
-  })
-
-  airport
+  expect_cases(counts, at_least: 5, [
+    "due, waits", "due, is held", "waits and is held", "parked, is held",
+  ])
 }
 
 test "replies and searches match the model's when flights take time to taxi in" {
-  var seen = Map<Text, Int>()
-  for seed in 0..2_000 {
-    var rng = random.new(u64(seed))
-    airport = airport_with_taxiing(edit rng)
-    visit = random_visit(edit rng, "F0")
-    now: Moment? = if seed % 3 > 0 { none } else { visit.arrival + 1m * (rng.below(8) - 4) }
-    extras = Extras { max_delay_minutes: rng.below(20), now }
-    reply = ask_and_compare(airport, visit, extras)
-    plain = ask(Airport { ..airport, taxi_in_minutes: none }, visit, extras)
-    if reply.fits != plain.fits { seen.increment("no longer fits") }
-    if not plain.fits and reply.earlier != plain.earlier { seen.increment("earlier moved") }
-    if not plain.fits and reply.later != plain.later { seen.increment("later moved") }
-    if reply.swaps.size < plain.swaps.size { seen.increment("lost a swap") }
-    if reply.swaps.size > plain.swaps.size { seen.increment("gained a swap") }
-    for Option { stand, departure, .. } in reply.options else [] {
-      arrival = visit.arrival + (departure - visit.departure)
-      if not airport.conflicts(Visit { ..visit, stand, arrival, departure }).is_empty() {
-        seen.increment("only a hold would do")
+  counts = run_trials(
+    2_000,
+    airport_with_taxiing,
+    vary: trial => {
+      if trial.seed % 3 == 0 { trial.draw_now(-4, 3) }
+      trial.draw_max_delay(below: 20)
+    },
+    count: (seen, trial, reply) => {
+      Trial { airport, visit, extras, .. } = trial
+      plain = ask(Airport { ..airport, taxi_in_minutes: none }, visit, extras)
+      if reply.fits != plain.fits { seen.increment("no longer fits") }
+      if not plain.fits and reply.earlier != plain.earlier { seen.increment("earlier moved") }
+      if not plain.fits and reply.later != plain.later { seen.increment("later moved") }
+      if reply.swaps.size < plain.swaps.size { seen.increment("lost a swap") }
+      if reply.swaps.size > plain.swaps.size { seen.increment("gained a swap") }
+      for Option { stand, departure, .. } in reply.options else [] {
+        arrival = visit.arrival + (departure - visit.departure)
+        if not airport.conflicts(Visit { ..visit, stand, arrival, departure }).is_empty() {
+          seen.increment("only a hold would do")
+        }
       }
-    }
-  }
+    },
+  )
 
-  expect seen.size == 6 and seen.all((_, count) => count >= 5)
+  expect_cases(counts, at_least: 5, [
+    "no longer fits",
+    "earlier moved",
+    "later moved",
+    "lost a swap",
+    "gained a swap",
+    "only a hold would do",
+  ])
 }
 
 test "a parked flight's option matches the model's, however long ago it arrived" {
-  var seen = Map<Text, Int>()
-  for seed in 0..2_000 {
-    var rng = random.new(u64(seed))
-    airport = airport_with_taxiing(edit rng)
-    visit = random_visit(edit rng, "F0")
-    now = visit.arrival + 1m * (1 + rng.below(15))
-    reply = ask_and_compare(airport, visit, Extras { max_delay_minutes: rng.below(20), now })
-    for Option { departure, .. } in reply.options else [] {
-      for conflict in airport.conflicts(Visit { ..visit, departure }) {
-        seen.increment(conflict.cut(' ').0)
-        if departure > visit.departure { seen.increment("is held as well") }
+  counts = run_trials(
+    2_000,
+    airport_with_taxiing,
+    vary: trial => {
+      trial.draw_now(1, 15)
+      trial.draw_max_delay(below: 20)
+    },
+    count: (seen, trial, reply) => {
+      for Option { departure, .. } in reply.options else [] {
+        for disregarded in trial.airport.conflicts(Visit { ..trial.visit, departure }) {
+          seen.increment(disregarded.cut(' ').0)
+          if departure > trial.visit.departure { seen.increment("is held as well") }
+        }
       }
-    }
-  }
+    },
+  )
 
-  // Options disregarded each of the five kinds of conflict.
-  expect seen.size == 6 and seen.all((_, count) => count >= 5)
+  expect_cases(counts, at_least: 5, [
+    "same_stand", "overlapping_stand", "neighbor", "pushback_lane", "taxi_lane", "is held as well",
+  ])
 }
 
 test "`earlier` never needs a flight to have begun taxiing in before `now`" {
-  var kept = 0, lost = 0
-  for seed in 0..2_000 {
-    var rng = random.new(u64(seed))
-    airport = airport_with_taxiing(edit rng)
-    visit = random_visit(edit rng, "F0")
-    now = visit.arrival - 1m * rng.below(15)
-    if ask_and_compare(airport, visit, Extras { now }).earlier is some(Times { arrival, .. }) {
-      expect airport.taxiing_in(Visit { ..visit, arrival }).all(at => at * 60 >= now.seconds())
-      kept += 1
-    } else if ask(airport, visit, Extras {}).earlier is some(timeless) and timeless.arrival >= now {
-      lost += 1
-    }
-  }
+  counts = run_trials(
+    2_000,
+    airport_with_taxiing,
+    vary: trial => {
+      trial.extras.now = trial.visit.arrival - 1m * trial.rng.below(15)
+    },
+    count: (seen, trial, reply) => {
+      now = trial.extras.now else panic("every trial has a `now`")
+      if reply.earlier is some(Times { arrival, .. }) {
+        taxiing = trial.airport.taxiing_in(Visit { ..trial.visit, arrival })
+        expect taxiing.all(minute => minute * 60 >= now.seconds())
+        seen.increment("kept")
+      } else if trial.reply_without_now().earlier is some(timeless) and timeless.arrival >= now {
+        seen.increment("lost to taxiing in")
+      }
+    },
+  )
 
-  expect kept >= 50 and lost >= 50
+  expect_cases(counts, at_least: 50, ["kept", "lost to taxiing in"])
 }
