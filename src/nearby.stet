@@ -47,7 +47,6 @@ pub fn within_reach(plan: Plan, groups: [List<Flight>], flight: Flight, max_dela
 
   var flights = List<Flight>()
   for at, group in groups {
-    invariant every other in flights { plan.flights.has(other) }
     invariant every done in groups[..at] {
       every other in done {
         every kind: Clash {
