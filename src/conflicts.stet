@@ -46,7 +46,7 @@ fn can_occur(timing: Timing, kind: Clash) -> Bool {
 }
 
 // Whether the two would clash in this way if their times did.
-pub fn can_clash(timing: Timing, kind: Clash, a: Flight, b: Flight) -> Bool {
+pub inline fn can_clash(timing: Timing, kind: Clash, a: Flight, b: Flight) -> Bool {
   can_occur(timing, kind) and clash_in_space(kind, a, b)
 }
 

@@ -69,7 +69,8 @@ pub fn within_reach(plan: Plan, groups: [List<Flight>], flight: Flight, max_dela
 }
 
 // Whether the times could clash, if the first stay began and ended up to `max_delay` late.
-fn could_meet(timing: Timing, kind: Clash, stay: Stay, max_delay: Gap, other: Stay) -> Bool {
+// It's inline because a search asks it of many flights for each stand.
+inline fn could_meet(timing: Timing, kind: Clash, stay: Stay, max_delay: Gap, other: Stay) -> Bool {
   Phase.all.any(phase => {
     ours = period_of(timing, phase, stay)
     clashing_period(timing, kind, phase, other) is some(theirs)
