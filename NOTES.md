@@ -47,9 +47,13 @@
 - The buffer and the pushback may each be from 0 to 1,440 minutes.
 - An unknown field in a request or the plan is refused, as is a name that isn't a stand's. The
   reason may suggest a field with a similar name.
+- A request with several mistakes gets `bad_request` before `unknown_stand`, and that before
+  `unknown_flight`. A plan with several is refused for the first in its stands, `combines` lists,
+  limits, lanes and flights, in that order.
 - `max_delay_minutes` is written without a point, so `30.0` gets `bad_request`.
 - A byte-order mark counts toward the size that a request needs to get a `token_needed` reply.
 - The plan's file is read for each answer, each second and on SIGHUP. A reload that keeps failing in
   one way is logged once.
 - The server exits with 2 for a bad option or a plan that it can't read at the start, with 1 if it
-  can't listen, and with 0 on SIGTERM.
+  can't listen, and with 0 on SIGTERM. But a SIGTERM or a SIGHUP during the first read of the plan
+  kills it, with nothing logged.
