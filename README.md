@@ -238,8 +238,9 @@ another planner's choice, or of a limit or a lane that the plan doesn't give a s
 - **Suggestions keep to their limits,** both those of [a search](#searching-every-stand) and those
   of [`now`](#starting-from-now).
 - **Nothing better is missed,** within those limits. A flight that doesn't fit gets the nearest
-  `earlier` and `later`, and every swap of the kinds above with a flight that would be in its way. A
-  search finds each stand's soonest stay. Swaps and options are in the orders given above.
+  `earlier` and `later` that work, and every swap of the kinds above that works, with a flight that
+  would be in its way. A search finds each stand's soonest stay. Swaps and options are in the orders
+  given above.
 - **The right things are checked and reported.** An accepted plan is just what its file says, and
   names no stand twice in one `combines` list or lane. The flight that's checked is the one that the
   request describes. A well-formed request is refused only for times that are out of order, an
